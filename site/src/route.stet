@@ -1,0 +1,53 @@
+// A route up the cliff, and the measures by which routes are compared. They cover the hops from
+// the first ledge to the last.
+import json { Json }
+import ./cliff { Ledge }
+import ./geometry { Line }
+
+// A hop of seven meters or more is a long leap.
+pub const long_leap = 7 * cliff.units_per_meter
+
+pub type Route { pub readonly ledges: List<Ledge> }
+  claim is_route(@ledges)
+
+pub Route is Json
+
+// A route goes from the lowest tier to the highest, and never uses a ledge twice.
+fn is_route(ledges: [Ledge]) -> Bool {
+  ledges.size >= 2
+    and cliff.tier(ledges[0]) == 0
+    and cliff.tier(ledges[ledges.size - 1]) == cliff.top_tier
+    and ledges.all(ledge => ledges.count(other => other == ledge) == 1)
+}
+
+pub fn Route.of(take ledges: List<Ledge>) -> Route? {
+  claim (result is not none) == is_route(ledges)
+  claim if result is some(route) { route.ledges == ledges }
+
+  if is_route(ledges) { Route { ledges } } else { none }
+}
+
+pub fn Route.size(self) -> Size { @ledges.size }
+
+pub fn Route.hop_count(self) -> Size { @ledges.size - 1 }
+
+pub fn Route.hops(self) -> List<Line> {
+  List.filled_by(@hop_count(), at => cliff.line_between(@ledges[at], @ledges[at + 1]))
+}
+
+pub fn Route.distance(self) -> Int { @hops().sum(hop => hop.length()) }
+
+// How many pairs of hops cross.
+pub fn Route.crossings(self) -> Int {
+  hops = @hops()
+  hops.sum(hop => hops.count(other => hop.crosses(other))) / 2
+}
+
+pub fn Route.long_leaps(self) -> Int { @hops().count(hop => hop.length() >= long_leap) }
+
+// How many hops drop to a lower tier. Without any, the order could be read off the heights.
+pub fn Route.dips(self) -> Int {
+  List
+    .filled_by(@hop_count(), at => cliff.tier(@ledges[at + 1]) < cliff.tier(@ledges[at]))
+    .count(is_dip => is_dip)
+}
