@@ -45,7 +45,8 @@ pub fn Route.crossings(self) -> Int {
 
 pub fn Route.long_leaps(self) -> Int { @hops().count(hop => hop.length() >= long_leap) }
 
-// How many hops drop to a lower tier. Without any, the order could be read off the heights.
+// How many hops drop to a lower tier. The fewer there are, the more the heights give the order
+// away.
 pub fn Route.dips(self) -> Int {
   List
     .filled_by(@hop_count(), at => cliff.tier(@ledges[at + 1]) < cliff.tier(@ledges[at]))

@@ -1,0 +1,68 @@
+// Sets routes by trial and error. The walks here only propose, and `Trio.of` decides.
+import random { Rng }
+import ./cliff { Ledge }
+import ./route { Route, long_leap }
+import ./trio { Kind, Length, Trio }
+
+// Some tangled routes have no twins, so after this many walks the search begins again.
+const patience = 150
+
+// A leaping walk is this many times likelier to take a long leap than a short hop.
+const appetite_for_leaps = 5.0
+
+pub fn set_trio(length: Length, edit rng: Rng) -> Trio {
+  claim result.length() == length
+
+  loop {
+    if try_trio(length, edit rng) is some(found) and found.length() == length { return found }
+  }
+}
+
+fn try_trio(length: Length, edit rng: Rng) -> Trio? {
+  tangled = try search(:tangled, length, edit rng, route => trio.is_tangled_enough(route))
+  tidy = try search(:tidy, length, edit rng, route => trio.is_tidy_twin(route, tangled))
+  leaping = try search(:leaping, length, edit rng, route => trio.is_leaping_twin(route, tidy))
+  Trio.of(tidy, tangled, leaping)
+}
+
+// An easy route of three ledges, for learning the controls.
+pub fn set_practice(edit rng: Rng) -> Route {
+  loop {
+    if walk(:tidy, 3, edit rng) is some(route) { return route }
+  }
+}
+
+fn search(kind: Kind, length: Length, edit rng: Rng, is_wanted: fn(Route) -> Bool) -> Route? {
+  for _ in 0..patience {
+    if walk(kind, length, edit rng) is some(route) and is_wanted(route) { return route }
+  }
+
+  none
+}
+
+// Wanders up the cliff at random. It gives none if it gets stuck.
+fn walk(kind: Kind, length: Int, edit rng: Rng) -> Route? {
+  var ledges = [Ledge(rng.below(cliff.ledges_per_tier))].list()
+  while ledges.size < length {
+    is_last = ledges.size == length - 1
+    weights = cliff.ledges.map(next => {
+      if is_last and cliff.tier(next) != cliff.top_tier { 0.0 } else { appeal(kind, ledges, next) }
+    })
+
+    ledges.push(Ledge(try rng.weighted(weights)))
+  }
+
+  Route.of(ledges)
+}
+
+// How likely a walk is to go on to `next`, where 0 rules it out.
+fn appeal(kind: Kind, so_far: [Ledge], next: Ledge) -> F64 {
+  if so_far.has(next) { return 0.0 }
+  hop = cliff.line_between(so_far[so_far.size - 1], next)
+  crosses_path =
+    (so_far.size - 1).any_below(at => hop.crosses(cliff.line_between(so_far[at], so_far[at + 1])))
+
+  if crosses_path and kind != :tangled { return 0.0 }
+  if hop.length() < long_leap { return 1.0 }
+  if kind == :leaping { appetite_for_leaps } else { 0.0 }
+}

@@ -1,0 +1,32 @@
+import ./cliff { Ledge }
+
+pub fn trio_over(
+  take tidy: List<Ledge>,
+  take tangled: List<Ledge>,
+  take leaping: List<Ledge>,
+) -> Trio? {
+  Trio.of(try Route.of(tidy), try Route.of(tangled), try Route.of(leaping))
+}
+
+test "routes of 731, 751 and 1,362 units make a trio" {
+  expect trio_over([3, 11, 6, 14], [2, 11, 7, 14], [1, 13, 3, 14]) is not none
+}
+
+test "a tidy route is refused if it covers too little or too much ground" {
+  expect trio_over([2, 11, 7, 15], [2, 11, 7, 14], [1, 13, 3, 14]) is none
+  expect trio_over([3, 10, 4, 12], [2, 11, 7, 14], [1, 13, 3, 14]) is none
+}
+
+test "routes are refused in the wrong roles, or with different numbers of hops" {
+  expect trio_over([2, 11, 7, 14], [3, 11, 6, 14], [1, 13, 3, 14]) is none
+  expect trio_over([3, 11, 6, 14], [2, 11, 7, 14], [3, 11, 6, 13]) is none
+  expect trio_over([3, 11, 6, 14], [2, 11, 7, 14], [2, 13, 3, 15, 14]) is none
+}
+
+test "a saved trio is read back only if it's still fair" {
+  fair = trio_over([3, 11, 6, 14], [2, 11, 7, 14], [1, 13, 3, 14]) else panic("it's fair")
+  saved = json.encode(fair)
+
+  expect json.try_decode<Trio>(saved) == fair
+  expect json.try_decode<Trio>(saved.replace("[3,11,6,14]", "[3,7,11,15]")) is none
+}
