@@ -1,0 +1,51 @@
+// One try at one route.
+import json { Json }
+import ./alignment { Step }
+import ./cliff { Ledge }
+import ./route { Route }
+
+pub type Direction = up | down
+pub Direction is Json
+
+// This leaves plenty of room for stray taps on the longest route.
+pub const most_taps = 16
+
+pub type Taps = List<Ledge> where it.size <= most_taps
+
+pub data Climb { route: Route, direction: Direction, taps: Taps = [] }
+
+// The ledges that she should tap, in order.
+pub fn Climb.wanted(self) -> List<Ledge> {
+  match @direction {
+    :up => @route.ledges
+    :down => @route.ledges.reversed()
+  }
+}
+
+pub fn Climb.is_clean(self) -> Bool { @taps == @wanted() }
+
+pub fn Climb.steps(self) -> List<Step> { alignment.align(@wanted(), @taps) }
+
+pub fn Climb.mistakes(self) -> Int {
+  claim (result == 0) == @is_clean()
+  claim every at in 0..@route.size() {
+    if @taps == @wanted()[..at] + @wanted()[at + 1..] { result == 1 }
+  }
+
+  alignment.mistakes(@steps())
+}
+
+// A second tap on the ledge where she stands is taken for a double click. Any other ledge is
+// accepted, even one that she has used, since refusing it would show that she had been there.
+pub fn Climb.tap(edit self, ledge: Ledge) -> Bool {
+  claim result == (old @taps.last() != ledge and old @taps.size < most_taps)
+  claim if result { @taps == old @taps + [ledge] } else { @taps == old @taps }
+
+  if @taps.last() == ledge or @taps.size == most_taps { return false }
+  @taps = @taps + [ledge]
+  true
+}
+
+pub fn Climb.step_back(edit self) {
+  if not @taps.is_empty() { @taps = @taps[..@taps.size - 1].list() }
+}

@@ -1,0 +1,88 @@
+// An outing is a series of rounds going up, and then another going down. In each, the routes grow
+// by a ledge for as long as she manages at least one route of a round.
+import json { Json }
+import random { Rng }
+import ./climb { Direction, Taps }
+import ./round { Round, Stage }
+import ./trio { Kind, Length, longest, shortest }
+
+// Only whole rounds are scored, so every route that counts has its twin counted too.
+pub type Outing { pub readonly rounds: List<Round> = [], pub readonly underway: Round? }
+  claim every round in @rounds { round.is_complete() }
+  claim if @underway is some(round) {
+    not round.is_complete() and round.stage() == next_stage(@rounds)
+  }
+
+pub Outing is Json
+
+pub fn Outing.new(edit rng: Rng) -> Outing { Outing { underway: next_round([], edit rng) } }
+
+pub fn Outing.is_over(self) -> Bool { @underway is none }
+
+// Takes her answer to the next route, and sets a new round if that one is complete.
+pub fn Outing.record(edit self, take taps: Taps, edit rng: Rng) {
+  claim @rounds.starts_with(old @rounds)
+  claim if @is_over() and not old @is_over() { next_stage(@rounds) is none }
+
+  var round = @underway else return
+  round.record(taps)
+  if round.is_complete() {
+    @rounds.push(round)
+    @underway = next_round(@rounds, edit rng)
+  } else {
+    @underway = round
+  }
+}
+
+pub fn Outing.stop_early(edit self) { @underway = none }
+
+fn next_round(rounds: [Round], edit rng: Rng) -> Round? { Round(try next_stage(rounds), edit rng) }
+
+fn next_stage(rounds: [Round]) -> Stage? {
+  // Routes never grow by more than a ledge, or after she has fallen off every one of a round.
+  claim if result is some(next) and next.length > shortest {
+    rounds.last() is some(previous)
+      and previous.has_clean_climb()
+      and previous.direction == next.direction
+      and previous.routes.length() == next.length - 1
+  }
+
+  // And when she has earned a longer route, she gets one.
+  claim if rounds.last() is some(previous)
+      and previous.has_clean_climb()
+      and previous.routes.length() < longest {
+    result is some(next) and next.length > previous.routes.length()
+  }
+
+  last = rounds.last() else return Stage { direction: :up, length: shortest }
+  if last.has_clean_climb() and last.routes.length() < longest {
+    return Stage { direction: last.direction, length: last.routes.length() + 1 }
+  }
+
+  match last.direction {
+    :up => Stage { direction: :down, length: shortest }
+    :down => none
+  }
+}
+
+pub fn Outing.has_tried(self, direction: Direction) -> Bool {
+  @rounds.any(round => round.direction == direction)
+}
+
+// Her span is the most ledges that she followed without a mistake.
+pub fn Outing.span(self, kind: Kind, direction: Direction) -> Length? {
+  claim every round in @rounds {
+    if round.direction == direction and round.is_clean(kind) {
+      result is some(span) and span >= round.routes.length()
+    }
+  }
+
+  claim if result is some(span) {
+    any round in @rounds {
+      round.stage() == Stage { direction, length: span } and round.is_clean(kind)
+    }
+  }
+
+  clean = @rounds.filter(round => round.direction == direction and round.is_clean(kind))
+  clean.max_by(round => round.routes.length())?.routes.length()
+}
