@@ -1,0 +1,29 @@
+// The ledges, as buttons. This view is told nothing about the route or her answer, so no ledge can
+// show that it has been visited.
+import ./cliff { Ledge }
+
+const tier_names = ["Lowest", "Second", "Third", "Highest"]
+const place_names = ["far left", "left", "right", "far right"]
+
+pub fn name_of(ledge: Ledge) -> Text {
+  "{tier_names[cliff.tier(ledge)]} tier, {place_names[ledge % cliff.ledges_per_tier]}"
+}
+
+pub view Ledges(on.tap: Ledge) {
+  for ledge in cliff.ledges {
+    at = cliff.position(ledge)
+    <g
+      class="ledge"
+      role="button"
+      aria-label={name_of(ledge)}
+      transform="translate({at.x} {at.y})"
+      on.click={on.tap(ledge)}
+    >
+      <rect class="reach" x="-64" y="-52" width="128" height="98" rx="18"/>
+      <path class="shadow" d="M -40 10 L 50 6 L 44 34 L 22 58 L 2 44 L -18 40 Z"/>
+      <path class="underside" d="M -48 4 H 48 L 37 22 L 18 27 L 4 40 L -14 28 L -34 23 Z"/>
+      <path class="lit-side" d="M -48 4 H -4 L 4 40 L -14 28 L -34 23 Z"/>
+      <path class="top" d="M -42 -5 H 40 L 50 2 L 45 9 H -44 L -51 3 Z"/>
+    </g>
+  }
+}
