@@ -6,18 +6,112 @@
   color-scheme: light;
   --font-heading: "Iowan Old Style", "Palatino Linotype", Palatino, Georgia, "Liberation Serif", serif;
   --radius: 10px;
-  --ledge: #f3e6cd;
+  --paper: #fdf8ee;
+  --ink: #252b45;
 }
+
+h1, h2, h3 { margin: 0; color: var(--ink); font-family: var(--font-heading) }
+p { margin: 0; text-wrap: wrap }
 
 .world {
   --sun: #fff6dc;
   --far-range: #b4c3dc;
   --near-range: #93a8c4;
+  --ledge: #f3e6cd;
+  --guide-width: 23rem;
 
   position: relative;
   height: 100dvh;
   overflow: clip;
-  background: linear-gradient(#8fbfe3, #cfe0ea 40%, #fbe6c8 70%);
+  background: linear-gradient(#8fbfe3, #bcd9ec 35%, #fbe6c8 70%);
 }
 
-.scene { width: 100%; height: 100%; overflow: visible }
+/* The way down is at sunset, as a reminder that the order has changed. */
+.world.evening {
+  --sun: #ffe0b0;
+  --far-range: #b796bb;
+  --near-range: #8f7fae;
+  --ledge: #ffdcc0;
+
+  background: linear-gradient(#b9a6d8, #f3b3ad 30%, #ffd49a 60%);
+}
+
+.world > header {
+  position: absolute;
+  z-index: 1;
+  inset: 0 0 auto;
+  display: flex;
+  align-items: center;
+  gap: 0.25rem;
+  padding: 1rem 1.5rem;
+  pointer-events: none;
+
+  & > * { pointer-events: auto }
+  & h1 { margin-right: auto; font-size: 1.75rem }
+}
+
+.world > main {
+  display: grid;
+  grid-template: 100% / minmax(0, 54rem) var(--guide-width);
+  justify-content: center;
+  height: 100%;
+  padding-inline: 1.5rem;
+}
+
+.guide {
+  z-index: 1;
+  align-self: center;
+  display: flex;
+  flex-direction: column;
+  gap: 0.75rem;
+  min-height: 13rem;
+  max-height: calc(100% - 8rem);
+  overflow: auto;
+  padding: 1.5rem;
+  border-radius: 18px;
+  outline: none;
+  background: var(--paper);
+  box-shadow: 0 12px 40px #252b4540;
+  font-size: 1rem;
+
+  & h2 { display: flex; align-items: baseline; justify-content: space-between; font-size: 1.65rem }
+  & h2 small { font: 500 1rem var(--font-sans); color: var(--muted-foreground) }
+  & footer { display: flex; gap: 0.5rem; margin-top: auto; padding-top: 0.25rem }
+  & footer button { flex: auto; min-height: 2.75rem; font-size: 1rem }
+}
+
+.eyebrow {
+  color: var(--muted-foreground);
+  font-size: 0.75rem;
+  font-weight: 600;
+  letter-spacing: 0.05em;
+  text-transform: uppercase;
+}
+
+@media (max-height: 520px) {
+  .world { --guide-width: 20rem }
+  .world > header { padding: 0.25rem 0.75rem }
+  .world > header h1 { font-size: 1.1rem }
+  .guide { align-self: end; max-height: calc(100% - 3.5rem); margin-bottom: 0.5rem; padding: 1rem }
+}
+
+/* On an upright screen the guide is a sheet below the cliff. It grows over the cliff when it needs
+   more room, so that the ledges never move. */
+@media (orientation: portrait) {
+  .world > header { padding: 0.25rem 0.5rem 0.25rem 1rem }
+  .world > header h1 { font-size: 1.25rem }
+  .world > main { grid-template: 100% / 100%; padding: 2.5rem 0 10.5rem }
+
+  .guide {
+    position: absolute;
+    inset: auto 0 0;
+    gap: 0.3rem;
+    min-height: 10.5rem;
+    max-height: calc(100% - 3rem);
+    padding: 0.8rem max(1rem, 50% - 16rem);
+    border-radius: 18px 18px 0 0;
+    font-size: 0.95rem;
+
+    & h2 { font-size: 1.35rem }
+  }
+}

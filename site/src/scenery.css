@@ -3,8 +3,8 @@
 .cloud { fill: #fff; opacity: 0.55 }
 .far-range { fill: var(--far-range) }
 .near-range { fill: var(--near-range) }
-.far-light { fill: var(--sun); opacity: 0.5 }
-.near-light { fill: var(--sun); opacity: 0.2 }
+.far-light { fill: #fff; opacity: 0.45 }
+.near-light { fill: #fff; opacity: 0.2 }
 .meadow { fill: #7fa36b }
 .near-meadow { fill: #68905e }
 .pine { fill: #27524b }

@@ -58,8 +58,8 @@ fn ridge(seed: Int, top: Int, step: Int) -> Ridge {
 
 pub view Scenery() {
   <g aria-hidden="true">
-    <circle class="halo" cx="-70" cy="130" r="84"/>
-    <circle class="sun" cx="-70" cy="130" r="46"/>
+    <circle class="halo" cx="10" cy="176" r="88"/>
+    <circle class="sun" cx="10" cy="176" r="54"/>
     <Cloud x={-420} y={170}/>
     <Cloud x={560} y={84}/>
     <Cloud x={1010} y={200}/>
@@ -70,7 +70,7 @@ pub view Scenery() {
     <Rock/>
     <path
       class="meadow"
-      d="M -2000 750 Q -600 770 -100 764 T 320 768 T 900 762 T 2600 750 V 1600 H -2000 Z"
+      d="M -2000 750 L -200 766 Q 320 752 840 768 L 2600 750 V 1600 H -2000 Z"
     />
     <path
       class="near-meadow"

@@ -1,0 +1,136 @@
+// What's happening on the page, and every way in which that can change.
+import random { Rng }
+import ./climb { Climb, Direction }
+import ./cliff { Ledge }
+import ./ibex
+import ./outing { Outing }
+import ./round { Round }
+import ./setter
+import ./trio { Kind }
+
+// This is long enough to see her top out or fall.
+const time_to_finish = 1100ms
+
+pub type Phase = watching | interrupted | climbing | finishing | reviewing
+
+// A practice climb has no kind, and isn't scored.
+pub data Attempt { climb: Climb, kind: Kind?, title: Text, phase: Phase = :watching }
+
+pub type Screen = welcome | turnaround | attempt(Attempt) | card
+
+pub var screen = Screen.welcome
+pub var outing: Outing? = none
+
+pub live attempt: Attempt? = if @screen is :attempt(current) { current } else { none }
+pub live phase: Phase? = @attempt?.phase
+pub live underway: Round? = @outing?.underway
+
+pub live direction: Direction = match @screen {
+  :attempt(current) => current.climb.direction
+  :turnaround => :down
+  :welcome | :card => :up
+}
+
+fn new_rng() -> Rng { random.new(Random.below(1 << 48)) }
+
+pub fn practice() {
+  var rng = new_rng()
+  climb = Climb { route: setter.set_practice(edit rng), direction: @direction }
+  @screen = :attempt(Attempt { climb, kind: none, title: "Practice" })
+}
+
+// Shows the outing's next route, and sets out on a new outing if none is underway.
+pub fn start_climb() {
+  if @underway is none {
+    var rng = new_rng()
+    @outing = Outing(edit rng)
+  }
+
+  round = @underway else return
+  climb = round.next_climb() else return
+  title = "Route {round.answers.size + 1} of {round.order.size}"
+  @screen = :attempt(Attempt { climb, kind: round.next_kind(), title })
+}
+
+// Leaves a review for whatever comes next.
+pub fn go_on() {
+  round = @underway else {
+    @screen = :card
+    return
+  }
+
+  if round.direction == @direction { start_climb() } else { @screen = :turnaround }
+}
+
+fn move_phase(from: Phase, to: Phase) {
+  if edit @screen is :attempt(current) and current.phase == from { current.phase = to }
+}
+
+// A route that she couldn't watch to its end is shown again, since a fall would prove nothing.
+pub fn interrupt() { move_phase(:watching, :interrupted) }
+
+pub fn watch_again() { move_phase(:interrupted, :watching) }
+
+pub fn tap(ledge: Ledge) {
+  if edit @screen is :attempt(current) and current.phase == :climbing {
+    _ = current.climb.tap(ledge)
+  }
+}
+
+pub fn step_back() {
+  if edit @screen is :attempt(current) and current.phase == :climbing { current.climb.step_back() }
+}
+
+pub live has_tapped =
+  @attempt is some(current) and current.phase == :climbing and not current.climb.taps.is_empty()
+
+// Nothing is judged until she says that she's done, which is what lets a ledge be skipped.
+pub fn finish() {
+  if not @has_tapped { return }
+  current = @attempt else return
+  if current.kind is not none and edit @outing is some(scored) {
+    var rng = new_rng()
+    scored.record(current.climb.taps, edit rng)
+  }
+
+  move_phase(:climbing, :finishing)
+}
+
+task show_route {
+  run while @phase == :watching
+
+  current = @attempt else return
+  await ibex.stroll(current.climb.route)
+  move_phase(:watching, :climbing)
+}
+
+task call_ibex_back {
+  run while @phase == :interrupted
+
+  ibex.wait_in_meadow()
+}
+
+task show_review {
+  run while @phase == :finishing
+
+  await sleep(time_to_finish)
+  move_phase(:finishing, :reviewing)
+}
+
+task notice_hiding {
+  loop {
+    await Window.wait_for(["visibilitychange"])
+    if not Window.is_visible() { interrupt() }
+  }
+}
+
+// On the first screen, the ibex shows what it does.
+task show_off {
+  run while @screen == :welcome
+
+  var rng = new_rng()
+  loop {
+    await ibex.stroll(setter.set_trio(5, edit rng).tangled)
+    await sleep(3s)
+  }
+}

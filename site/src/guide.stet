@@ -1,0 +1,101 @@
+// The panel beside the cliff, which says what to do next.
+import icons { Icon }
+import ./climb { Climb, most_taps }
+import ./game { Attempt }
+import ./review { Review }
+
+pub view Guide() {
+  <section class="guide" aria-label="Guide" tabindex="-1">
+    match game.screen {
+      :welcome => <Welcome/>
+      :turnaround => <Turnaround/>
+      :attempt(attempt) => <Stage attempt={attempt}/>
+      :card => {}
+    }
+  </section>
+}
+
+view Welcome() {
+  <h2>"What makes you fall?"</h2>
+  <p>
+    "Watch the ibex stroll up the cliff. Then tap the same ledges, in the same order, from memory."
+  </p>
+  <p class="wide-only">
+    "Some routes are tidy, some cross themselves, and some take long leaps. They grow as you improve, and in about five minutes your route card shows what throws you."
+  </p>
+  <footer>
+    <button autofocus class="primary" on.click={game.start_climb()}>"Start climbing"</button>
+    <button on.click={game.practice()}>"Practice first"</button>
+  </footer>
+}
+
+view Turnaround() {
+  <h2>"Now for the way down"</h2>
+  <p>
+    "The ibex still climbs up, but you're at the top. Retrace its route "
+    <strong>"backward"</strong>
+    ", from the last ledge to the first."
+  </p>
+  <footer>
+    <button autofocus class="primary" on.click={game.start_climb()}>"Start down"</button>
+    <button on.click={game.practice()}>"Practice first"</button>
+  </footer>
+}
+
+view Stage(attempt: Attempt) {
+  climb = attempt.climb
+
+  <p class="eyebrow">
+    "{if climb.direction == :up { "Going up" } else { "Going down" }} · {climb.route.size()} ledges · {attempt.title}"
+  </p>
+  match attempt.phase {
+    :watching => <Watching climb={climb}/>
+    :interrupted => <Interrupted/>
+    :climbing => <Climbing climb={climb}/>
+    :finishing => <h2>
+      if climb.is_clean() { "Made it!" } else { "Whoa!" }
+    </h2>
+    :reviewing => <Review attempt={attempt}/>
+  }
+}
+
+view Watching(climb: Climb) {
+  <h2>"Watch the ibex"</h2>
+  <p>
+    if climb.direction == :up {
+      "Remember each ledge that it lands on."
+    } else {
+      "You'll retrace this route backward."
+    }
+  </p>
+}
+
+view Interrupted() {
+  <h2>"The ibex waited for you"</h2>
+  <footer>
+    <button autofocus class="primary" on.click={game.watch_again()}>"Watch from the start"</button>
+  </footer>
+}
+
+view Climbing(climb: Climb) {
+  is_up = climb.direction == :up
+
+  <h2>"Your turn " <small role="status">"{climb.taps.size} tapped"</small></h2>
+  <p>
+    if climb.taps.size == most_taps {
+      "You're out of rope. Step back, or finish here."
+    } else if is_up {
+      "Tap its ledges in order, then top out."
+    } else {
+      "Tap its ledges from last to first, then step off."
+    }
+  </p>
+  <footer>
+    <button class="primary" disabled={not game.has_tapped} on.click={game.finish()}>
+      if is_up { "Top out" } else { "Step off" }
+    </button>
+    <button disabled={not game.has_tapped} on.click={game.step_back()}>
+      <Icon name={icons.undo_2}/>"Step back"
+    </button>
+  </footer>
+}

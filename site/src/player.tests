@@ -1,0 +1,54 @@
+// Plays the game as a person would, by watching where the ibex is drawn.
+import test_tabs { BrowserTab, css, wait }
+import ./cliff { Ledge }
+import ./ledges { name_of }
+
+pub fn is_standing_at(tab: BrowserTab, figure: Str, x: Int, y: Int) -> Bool {
+  style = tab.attribute(css("#{figure}"), "style") else ""
+  style.contains("translate({x}px, {y}px)")
+}
+
+pub fn ledge_under(tab: BrowserTab, figure: Str) -> Ledge? {
+  try cliff.ledges.first_where(ledge => {
+    is_standing_at(tab, figure, cliff.position(ledge).x, cliff.position(ledge).y)
+  })
+}
+
+// Waits for her turn, and gives the ledges that the ibex stood on.
+pub fn watch(tab: BrowserTab) -> List<Ledge> {
+  expect tab.is_visible("Watch the ibex")
+  var seen = List<Ledge>()
+  wait(600ms)
+  while tab.is_visible("Watch the ibex") {
+    if ledge_under(tab, "ibex") is some(ledge) { seen.push(ledge) }
+    wait(1s)
+  }
+
+  seen
+}
+
+pub fn tap_all(tab: BrowserTab, ledges: [Ledge]) {
+  for ledge in ledges { tab.click(name_of(ledge)) }
+}
+
+// Presses the guide's main button, whatever it says.
+pub fn press_on(tab: BrowserTab) { tab.click(css(".guide .primary")) }
+
+// Taps the ledges, finishes, and waits for the review.
+pub fn answer(tab: BrowserTab, ledges: [Ledge]) {
+  tap_all(tab, ledges)
+  press_on(tab)
+  wait(2s)
+}
+
+pub fn heading(tab: BrowserTab) -> Text { tab.texts(css(".guide h2")).join("") }
+
+pub fn stage(tab: BrowserTab) -> Text { tab.texts(css(".guide .eyebrow")).join("") }
+
+// Plays a round going up, in which she leaves off the first ledge of every route.
+pub fn fall_three_times(tab: BrowserTab) {
+  for _ in 0..3 {
+    press_on(tab)
+    answer(tab, watch(tab)[1..])
+  }
+}

@@ -1,0 +1,88 @@
+// The cliff, with the ibex and the climber on it.
+import ./climb { Climb, Direction }
+import ./cliff
+import ./figures { Climber, Ibex }
+import ./game
+import ./geometry { Point }
+import ./hopper { Hopper }
+import ./ibex
+import ./ledges { Ledges }
+import ./scenery { Scenery }
+
+// She stands beside the ibex's place.
+const in_meadow = Point { x: cliff.meadow.x - 70, y: cliff.meadow.y }
+const on_summit = Point { x: cliff.summit.x - 62, y: cliff.summit.y }
+
+fn start_of(direction: Direction) -> Point {
+  if direction == :up { in_meadow } else { on_summit }
+}
+
+fn end_of(direction: Direction) -> Point {
+  if direction == :up { on_summit } else { in_meadow }
+}
+
+fn trail_of(climb: Climb) -> List<Point> {
+  [start_of(climb.direction)] + climb.taps.map(ledge => cliff.position(ledge))
+}
+
+pub view Scene() {
+  <svg
+    class="scene"
+    class.open={game.phase == :climbing}
+    role="group"
+    aria-label="The cliff"
+    viewBox="0 0 {cliff.width} {cliff.height}"
+    preserveAspectRatio="xMidYMax meet"
+  >
+    <Scenery/>
+    <Ledges on.tap={game.tap(value)}/>
+    if game.has_tapped { <Goal/> }
+    <Hopper id="ibex" key={ibex.stroll_number} trail={ibex.trail}><Ibex/></Hopper>
+    <Player/>
+  </svg>
+}
+
+// She taps the summit or the meadow to end her answer.
+view Goal() {
+  is_up = game.direction == :up
+
+  <g
+    class="goal"
+    role="button"
+    aria-label={if is_up { "The summit" } else { "The meadow" }}
+    transform="translate({cliff.summit.x} {if is_up { 154 } else { 786 }})"
+    on.click={game.finish()}
+  >
+    <rect
+      class="reach"
+      x="-120"
+      y={if is_up { -130 } else { -40 }}
+      width="240"
+      height={if is_up { 156 } else { 74 }}
+    />
+    <rect class="sign" x="-76" y="-22" width="152" height="44" rx="22"/>
+    <text y="7">
+      if is_up { "Top out" } else { "Step off" }
+    </text>
+  </g>
+}
+
+view Player() {
+  climb = game.attempt?.climb
+  is_judged = game.phase == :finishing or game.phase == :reviewing
+  has_fallen = is_judged and climb?.is_clean() == false
+  has_arrived = is_judged and not has_fallen
+  so_far = climb.map(current => trail_of(current)) else [start_of(game.direction)]
+  trail = if has_arrived { so_far + [end_of(game.direction)] } else { so_far }
+
+  <Hopper id="climber" key={(ibex.stroll_number, game.direction)} trail={trail}>
+    if has_fallen {
+      <g class="swinging">
+        <path class="rope" d="M 0 6 V 66"/>
+        <g class="falling"><Climber/></g>
+      </g>
+    } else {
+      <g class.cheering={has_arrived} class.teetering={game.has_tapped}><Climber/></g>
+    }
+  </Hopper>
+}
