@@ -7,11 +7,16 @@
   --font-heading: "Iowan Old Style", "Palatino Linotype", Palatino, Georgia, "Liberation Serif", serif;
   --radius: 10px;
   --paper: #fdf8ee;
+  --shaded-paper: #f3ebda;
   --ink: #252b45;
 }
 
 h1, h2, h3 { margin: 0; color: var(--ink); font-family: var(--font-heading) }
 p { margin: 0; text-wrap: wrap }
+
+.kind-tidy { --kind: #17766f }
+.kind-tangled { --kind: #7a45a8 }
+.kind-leaping { --kind: #a35f00 }
 
 .world {
   --sun: #fff6dc;

@@ -1,5 +1,12 @@
 // What she's told after each climb.
+import ./cliff
+import ./climb { Climb }
 import ./game { Attempt }
+import ./route { Route }
+import ./sketch { Sketch }
+import ./slips
+
+const most_slips_listed = 3
 
 pub view Review(attempt: Attempt) {
   mistakes = attempt.climb.mistakes()
@@ -7,6 +14,16 @@ pub view Review(attempt: Attempt) {
   <h2>
     if mistakes == 0 { "A clean climb" } else { {mistakes.with_noun("mistake")} }
   </h2>
+  <div class="review kind-{attempt.kind?.name else "tidy"}">
+    <Sketch climb={attempt.climb}/>
+    <div class="notes">
+      <p class="measures">
+        <strong>"{attempt.kind?.label else "Practice"} route"</strong> " "
+        {measures(attempt.climb.route)}
+      </p>
+      if mistakes > 0 { <Slips climb={attempt.climb}/> }
+    </div>
+  </div>
   <footer>
     if attempt.kind is none {
       <button autofocus class="primary" on.click={game.start_climb()}>"Climb for real"</button>
@@ -15,6 +32,27 @@ pub view Review(attempt: Attempt) {
       <button autofocus class="primary" on.click={game.go_on()}>{next_label()}</button>
     }
   </footer>
+}
+
+view Slips(climb: Climb) {
+  sentences = slips.describe(climb)
+  unlisted = sentences.size - most_slips_listed
+
+  <ul class="slips">
+    if climb.direction == :down and climb.taps == climb.route.ledges {
+      <li>"That was the way up. Going down, begin with the ibex's last ledge."</li>
+    } else {
+      for i, sentence in sentences.first_items(most_slips_listed) key i { <li>{sentence}</li> }
+      if unlisted > 0 { <li>"And {unlisted} more."</li> }
+    }
+  </ul>
+  <p class="key">"The dashed line is your path."</p>
+}
+
+fn measures(route: Route) -> Text {
+  meters = F64(route.distance()) / F64(cliff.units_per_meter)
+  crossings = route.crossings().with_noun("crossing")
+  "{meters.to_fixed(1)} m, {crossings}, {route.long_leaps().with_noun("long leap")}"
 }
 
 fn next_label() -> Text {

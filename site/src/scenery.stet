@@ -68,10 +68,7 @@ pub view Scenery() {
     <path class="near-range" d={near_range.outline}/>
     <path class="near-light" d={near_range.light}/>
     <Rock/>
-    <path
-      class="meadow"
-      d="M -2000 750 L -200 766 Q 320 752 840 768 L 2600 750 V 1600 H -2000 Z"
-    />
+    <path class="meadow" d="M -2000 750 L -200 766 Q 320 752 840 768 L 2600 750 V 1600 H -2000 Z"/>
     <path
       class="near-meadow"
       d="M -2000 790 Q -400 780 0 806 T 640 804 T 2600 790 V 1600 H -2000 Z"
