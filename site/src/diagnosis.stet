@@ -1,0 +1,119 @@
+// Works out whether length, crossings or long leaps make her fall.
+import ./round { Round }
+import ./trio { Kind, shortest }
+
+pub table Evidence | label: Str {
+  absent           | "No sign"
+  hint             | "A hint"
+  clear            | "Clear"
+}
+
+// Her mistakes on a tidy route, and on its tangled or leaping twin.
+pub data Pair { tidy: Int, twin: Int }
+
+pub data Contrast { pairs: List<Pair> }
+
+pub fn Contrast.tidy_mistakes(self) -> Int { @pairs.sum(pair => pair.tidy) }
+pub fn Contrast.twin_mistakes(self) -> Int { @pairs.sum(pair => pair.twin) }
+pub fn Contrast.times_worse(self) -> Int { @pairs.count(pair => pair.twin > pair.tidy) }
+pub fn Contrast.times_better(self) -> Int { @pairs.count(pair => pair.twin < pair.tidy) }
+
+// This is a sign test. If the twins were as easy as each other, the lead would wander from zero by
+// about the square root of the rounds in which they differed. Twice that is clear, and 1.4 times
+// is a hint.
+pub fn Contrast.evidence(self) -> Evidence {
+  // One bad climb is never enough, and the verdict never contradicts the totals shown beside it.
+  claim if result != :absent { @times_worse() >= 2 and @twin_mistakes() > @tidy_mistakes() }
+  claim if @times_worse() >= 4 and @times_better() == 0 and @twin_mistakes() > @tidy_mistakes() {
+    result == :clear
+  }
+
+  lead = @times_worse() - @times_better()
+  differed = @times_worse() + @times_better()
+  if lead < 2 or @twin_mistakes() <= @tidy_mistakes() { return :absent }
+  if lead * lead >= 4 * differed { return :clear }
+  if lead * lead >= 2 * differed { :hint } else { :absent }
+}
+
+pub data Tally { climbs: Int, falls: Int }
+
+// How she did on tidy routes of up to `cut` ledges, and on longer ones.
+pub data Reach { cut: Int, shorter: Tally, longer: Tally }
+
+// Length is blamed if she fell from a greater share of the longer routes. That's clear if the share
+// is greater by a half, and she fell from them more than once.
+pub fn Reach.evidence(self) -> Evidence {
+  gap = @longer.falls * @shorter.climbs - @shorter.falls * @longer.climbs
+  if gap <= 0 { return :absent }
+  if @longer.falls >= 2 and 2 * gap >= @longer.climbs * @shorter.climbs { :clear } else { :hint }
+}
+
+pub data Diagnosis { length: Reach, crossings: Contrast, leaps: Contrast }
+
+pub fn diagnose(rounds: [Round]) -> Diagnosis {
+  Diagnosis {
+    length: reach(rounds),
+    crossings: contrast(rounds, :tangled),
+    leaps: contrast(rounds, :leaping),
+  }
+}
+
+// A route is only ever compared with its twin from the same round.
+fn contrast(rounds: [Round], kind: Kind) -> Contrast {
+  pairs = rounds.filter_map(round => {
+    Pair { twin: (try round.climb(kind)).mistakes(), tidy: (try round.climb(:tidy)).mistakes() }
+  })
+
+  Contrast { pairs }
+}
+
+fn reach(rounds: [Round]) -> Reach {
+  longest_tried = rounds.map(round => Int(round.routes.length())).max() else shortest
+  cut = (shortest + longest_tried) / 2
+
+  Reach {
+    cut,
+    shorter: tally(rounds.filter(round => round.routes.length() <= cut)),
+    longer: tally(rounds.filter(round => round.routes.length() > cut)),
+  }
+}
+
+fn tally(rounds: [Round]) -> Tally {
+  Tally { climbs: rounds.size, falls: rounds.count(round => not round.is_clean(:tidy)) }
+}
+
+pub table Verdict     | label: Str            | headline: Str {
+  crossings_and_leaps | "Crossings and leaps" | "Crossings and long leaps both throw you"
+  crossings           | "Crossings"           | "Crossings make you fall"
+  leaps               | "Long leaps"          | "Long leaps make you fall"
+  length              | "Length"              | "Length makes you fall"
+  nothing             | "Nothing"             | "Nothing made you fall"
+  undecided           | "Too close to call"   | "It's too close to call"
+}
+
+// Nearly everyone falls from a long enough route, so length is the verdict only when a route's
+// shape isn't.
+pub fn Diagnosis.verdict(self) -> Verdict {
+  match (@crossings.evidence() != :absent, @leaps.evidence() != :absent) {
+    (true, true) => :crossings_and_leaps
+    (true, false) => :crossings
+    (false, true) => :leaps
+    _ if @length.evidence() != :absent => :length
+    _ if @is_flawless() => :nothing
+    _ => :undecided
+  }
+}
+
+fn Diagnosis.is_flawless(self) -> Bool {
+  pairs = @crossings.pairs + @leaps.pairs
+  not pairs.is_empty() and pairs.all(pair => pair == Pair { tidy: 0, twin: 0 })
+}
+
+// Whether the verdict rests on no more than a hint.
+pub fn Diagnosis.is_tentative(self) -> Bool {
+  match @verdict() {
+    :length => @length.evidence() == :hint
+    :nothing | :undecided => false
+    else => @crossings.evidence() == :hint or @leaps.evidence() == :hint
+  }
+}
