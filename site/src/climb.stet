@@ -4,7 +4,11 @@ import ./alignment { Step }
 import ./cliff { Ledge }
 import ./route { Route }
 
-pub type Direction = up | down
+pub table Direction | label: Str {
+  up | "Going up"
+  down | "Going down"
+}
+
 pub Direction is Json
 
 // This leaves plenty of room for stray taps on the longest route.

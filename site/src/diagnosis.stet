@@ -4,8 +4,8 @@ import ./trio { Kind, shortest }
 
 pub table Evidence | label: Str {
   absent           | "No sign"
-  hint             | "A hint"
-  clear            | "Clear"
+  hint             | "Weak sign"
+  clear            | "Strong sign"
 }
 
 // Her mistakes on a tidy route, and on its tangled or leaping twin.

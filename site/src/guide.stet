@@ -46,7 +46,7 @@ view Stage(attempt: Attempt) {
   climb = attempt.climb
 
   <p class="eyebrow">
-    "{if climb.direction == :up { "Going up" } else { "Going down" }} · {climb.route.size()} ledges · {attempt.title}"
+    "{climb.direction.label} · {climb.route.size()} ledges · {attempt.title}"
   </p>
   match attempt.phase {
     :watching => <Watching climb={climb}/>

@@ -2,6 +2,7 @@
 import test_tabs { BrowserTab, css, wait }
 import ./cliff { Ledge }
 import ./ledges { name_of }
+import ./route { Route }
 
 pub fn is_standing_at(tab: BrowserTab, figure: Str, x: Int, y: Int) -> Bool {
   style = tab.attribute(css("#{figure}"), "style") else ""
@@ -50,5 +51,18 @@ pub fn fall_three_times(tab: BrowserTab) {
   for _ in 0..3 {
     press_on(tab)
     answer(tab, watch(tab)[1..])
+  }
+}
+
+// Plays from the first screen to the route card. She leaves off the first ledge of any route that's
+// longer than her limit, which may depend on the route and on whether she's going down.
+pub fn play_outing(tab: BrowserTab, limit: fn(Route, Bool) -> Int) {
+  while tab.count(css(".paper")) == 0 {
+    press_on(tab)
+    if not tab.is_visible("Watch the ibex") { continue }
+    route = Route.of(watch(tab)) else panic("the ibex didn't take a route")
+    is_down = stage(tab).starts_with("Going down")
+    wanted = if is_down { route.ledges.reversed() } else { route.ledges }
+    answer(tab, wanted[if route.size() > limit(route, is_down) { 1 } else { 0 }..])
   }
 }

@@ -30,6 +30,7 @@ pub view Scene() {
     class="scene"
     class.open={game.phase == :climbing}
     role="group"
+    aria-hidden={game.screen == :card}
     aria-label="The cliff"
     viewBox="0 0 {cliff.width} {cliff.height}"
     preserveAspectRatio="xMidYMax meet"

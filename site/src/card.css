@@ -1,0 +1,8 @@
+.rounds { display: grid; grid-template-columns: repeat(auto-fill, minmax(6.2rem, 1fr)); gap: 1rem 0.6rem }
+.round { display: grid; gap: 0.4rem; text-align: center }
+
+h4 { margin: 0; font-size: 0.85rem }
+figure { margin: 0 }
+figcaption { margin-top: 0.1rem; color: var(--muted-foreground); font-size: 0.75rem }
+.fell { --shaded-paper: #fadfd5 }
+.fell figcaption { color: var(--primary-text); font-weight: 600 }

@@ -1,0 +1,53 @@
+// The route card, which sums up an outing.
+import ./climb { Direction }
+import ./diagnosis
+import ./findings { Headline, Suspects }
+import ./outing { Outing }
+import ./round { Round, kinds_for }
+import ./sketch { Thumbnail }
+import ./spans { Spans }
+import ./trio { longest }
+
+pub view Card(outing: Outing) {
+  live found = diagnosis.diagnose(outing.rounds)
+
+  <Headline found={@found}/>
+  <section>
+    <h3>
+      "Your span " <small>"The most ledges that you followed cleanly, out of {longest}"</small>
+    </h3>
+    <Spans outing={outing}/>
+  </section>
+  <section>
+    <h3>"The three suspects"</h3>
+    <Suspects found={@found}/>
+  </section>
+  for direction in Direction.all {
+    if outing.has_tried(direction) {
+      <section id="routes-{direction.name}">
+        <h3>"Your routes " <small>{direction.label}</small></h3>
+        <div class="rounds">
+          for i, round in outing.rounds key i {
+            if round.direction == direction { <RoundRoutes round={round}/> }
+          }
+        </div>
+      </section>
+    }
+  }
+}
+
+view RoundRoutes(round: Round) {
+  <div class="round">
+    <h4>"{round.routes.length()} ledges"</h4>
+    for kind in kinds_for(round.direction) {
+      climb = round.climb(kind) else continue
+      mistakes = climb.mistakes()
+      <figure class="kind-{kind.name}" class.fell={mistakes > 0}>
+        <Thumbnail route={climb.route} label="{kind.label} route"/>
+        <figcaption>
+          if mistakes == 0 { "Clean" } else { {mistakes.with_noun("mistake")} }
+        </figcaption>
+      </figure>
+    }
+  </div>
+}

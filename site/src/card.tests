@@ -1,0 +1,50 @@
+import test_tabs { css, open_tab }
+import ./player { play_outing, stage }
+
+with test_tabs
+
+test "the card of a climber who is thrown by crossings" {
+  set_time_limit(3m)
+  tab = open_tab("/")
+  play_outing(tab, (route, is_down) => {
+    match (route.crossings() > 0, route.long_leaps() > 0, is_down) {
+      (true, _, false) => 4
+      (true, _, true) => 3
+      (_, true, _) => 5
+      (_, _, false) => 6
+      (_, _, true) => 5
+    }
+  })
+
+  expect tab.texts(css(".headline h2")) == ["Crossings make you fall"]
+  expect tab.texts(css("#spans-up dt")) == ["Tidy", "Tangled", "Leaping"]
+  expect tab.texts(css("#spans-up dd")) == ["6", "4", "5"]
+  expect tab.texts(css("#spans-down dd")) == ["5", "<4"]
+  expect tab.bounding_boxes(css("#spans-up .peak")).map(box => box.height) == [96.0, 64.0, 80.0]
+
+  expect tab.texts(css(".suspect h4"))
+    == ["Length Strong sign", "Crossings Strong sign", "Long leaps No sign"]
+  expect tab.texts(css(".bar"))
+    == ["Up to 5 0 of 4", "Over 5 2 of 3", "Tidy 2", "Tangled 6", "Tidy 1", "Leaping 2"]
+  expect tab.is_visible("Mistakes on 7 matched pairs")
+    and tab.is_visible("Mistakes on 4 matched pairs")
+  expect tab.is_visible("Tangled went worse in 4, better in 0.")
+  expect tab.count(css(".kind-tidy .fill[style*='66%']")) == 1
+  expect tab.count(css(".kind-tangled .fill[style*='85%']")) == 1
+
+  expect tab.texts(css("#routes-down h4")) == ["4 ledges", "5 ledges", "6 ledges"]
+  expect tab.texts(css("#routes-up .kind-leaping figcaption"))
+    == ["Clean", "Clean", "1 mistake", "1 mistake"]
+
+  tab.click("Climb again")
+  expect stage(tab) == "Going up · 4 ledges · Route 1 of 3"
+}
+
+test "the card of a climber who fell off everything claims nothing" {
+  tab = open_tab("/")
+  play_outing(tab, (_, _) => 0)
+
+  expect tab.texts(css(".headline h2")) == ["It's too close to call"]
+  expect tab.texts(css(".spans dd")) == ["<4", "<4", "<4", "<4", "<4"]
+  expect tab.texts(css(".badge")) == ["Too few climbs", "No sign", "Too few climbs"]
+}

@@ -1,0 +1,77 @@
+// The diagnosis in words, with the figures that it rests on.
+import ./diagnosis { Contrast, Diagnosis, Evidence, Reach, Verdict }
+import ./trio { Kind }
+
+table explanation(verdict: Verdict) -> Str {
+  :crossings_and_leaps => "You made more mistakes on tangled and on leaping routes than on tidy ones with as many ledges."
+  :crossings => "You made more mistakes when the path crossed itself than on tidy routes of the same length."
+  :leaps => "You made more mistakes when the ibex leapt far than when it took as many short hops."
+  :length => "You fell more as the routes grew, and neither crossings nor long leaps stood out."
+  :nothing => "You followed the ibex without a single mistake."
+  :undecided => "Your falls don't point to any one cause yet. More climbing may settle it."
+}
+
+pub view Headline(found: Diagnosis) {
+  <hgroup class="headline">
+    <h2>{found.verdict().headline}</h2>
+    <p>
+      {explanation(found.verdict())}
+      if found.is_tentative() { " That could still be luck, so climb again to be surer." }
+    </p>
+  </hgroup>
+}
+
+pub view Suspects(found: Diagnosis) {
+  <div class="suspects">
+    <LengthSuspect reach={found.length}/>
+    <ShapeSuspect name="Crossings" kind={:tangled} contrast={found.crossings}/>
+    <ShapeSuspect name="Long leaps" kind={:leaping} contrast={found.leaps}/>
+  </div>
+}
+
+view LengthSuspect(reach: Reach) {
+  (shorter, longer) = (reach.shorter, reach.longer)
+
+  <Suspect name="Length" evidence={if longer.climbs > 0 { reach.evidence() } else { none }}>
+    <p>"Falls from tidy routes, by their ledges"</p>
+    <Bar kind={:tidy} label="Up to {reach.cut}" part={shorter.falls} whole={shorter.climbs}>
+      "{shorter.falls} of {shorter.climbs}"
+    </Bar>
+    <Bar kind={:tidy} label="Over {reach.cut}" part={longer.falls} whole={longer.climbs}>
+      "{longer.falls} of {longer.climbs}"
+    </Bar>
+  </Suspect>
+}
+
+view ShapeSuspect(name: Str, kind: Kind, contrast: Contrast) {
+  (tidy, twin) = (contrast.tidy_mistakes(), contrast.twin_mistakes())
+  scale = max(contrast.pairs.size, max(tidy, twin))
+
+  <Suspect name={name} evidence={if contrast.pairs.size > 1 { contrast.evidence() } else { none }}>
+    <p>"Mistakes on {contrast.pairs.size.with_noun("matched pair")}"</p>
+    <Bar kind={:tidy} label="Tidy" part={tidy} whole={scale}>{tidy}</Bar>
+    <Bar kind={kind} label={kind.label} part={twin} whole={scale}>{twin}</Bar>
+    <p>"{kind.label} went worse in {contrast.times_worse()}, better in {contrast.times_better()}."</p>
+  </Suspect>
+}
+
+// There's no evidence either way if she climbed too few routes to compare.
+view Suspect(name: Str, evidence: Evidence?, children: view()) {
+  <div class="suspect">
+    <h4>
+      {name} " "
+      <span class="badge" class.danger={evidence == :clear} class.warning={evidence == :hint}>
+        {evidence?.label else "Too few climbs"}
+      </span>
+    </h4>
+    children()
+  </div>
+}
+
+view Bar(kind: Kind, label: Str, part: Int, whole: Int, children: view()) {
+  <div class="bar kind-{kind.name}">
+    <span>"{label} "</span>
+    <span class="track"><span class="fill" style.width="{100 * part / max(whole, 1)}%"></span></span>
+    <strong>children()</strong>
+  </div>
+}

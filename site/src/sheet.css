@@ -1,0 +1,37 @@
+.desk { position: absolute; inset: 4.25rem 0 0; overflow: auto; padding: 0 0.5rem }
+
+.paper {
+  display: grid;
+  grid-template-columns: 100%;
+  gap: 1.6rem;
+  max-width: 54rem;
+  margin: 0 auto 2rem;
+  padding: clamp(1rem, 4vw, 2.25rem);
+  padding-bottom: 0;
+  border-radius: 18px;
+  outline: none;
+  background: var(--paper);
+  box-shadow: 0 12px 40px #252b4540;
+}
+
+.paper > .eyebrow { margin-bottom: -1.2rem }
+.paper :global(section) { display: grid; grid-template-columns: 100%; gap: 0.75rem }
+.paper :global(h3) { display: flex; flex-wrap: wrap; align-items: baseline; gap: 0 0.6rem; font-size: 1.25rem }
+.paper :global(h3 small) { color: var(--muted-foreground); font: 400 0.85rem var(--font-sans) }
+
+footer {
+  position: sticky;
+  bottom: 0;
+  display: flex;
+  flex-wrap: wrap;
+  gap: 0.5rem;
+  padding: 0.75rem 0;
+  border-top: 1px solid #e2d7bf;
+  background: var(--paper);
+}
+
+footer button { min-height: 2.75rem; font-size: 1rem }
+
+@media (orientation: portrait), (max-height: 520px) {
+  .desk { top: 3rem }
+}
