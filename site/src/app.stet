@@ -8,7 +8,11 @@ view Page() {
     <header><h1>"Follow the Ibex"</h1></header>
     <main>
       <Scene/>
-      if game.screen == :card and game.outing is some(outing) { <Sheet outing={outing}/> } else { <Guide/> }
+      if game.screen == :card and game.outing is some(outing) {
+        <Sheet outing={outing}/>
+      } else {
+        <Guide/>
+      }
     </main>
   </div>
 }

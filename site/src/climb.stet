@@ -5,8 +5,8 @@ import ./cliff { Ledge }
 import ./route { Route }
 
 pub table Direction | label: Str {
-  up | "Going up"
-  down | "Going down"
+  up                | "Going up"
+  down              | "Going down"
 }
 
 pub Direction is Json

@@ -4,11 +4,11 @@ import ./trio { Kind }
 
 table explanation(verdict: Verdict) -> Str {
   :crossings_and_leaps => "You made more mistakes on tangled and on leaping routes than on tidy ones with as many ledges."
-  :crossings => "You made more mistakes when the path crossed itself than on tidy routes of the same length."
-  :leaps => "You made more mistakes when the ibex leapt far than when it took as many short hops."
-  :length => "You fell more as the routes grew, and neither crossings nor long leaps stood out."
-  :nothing => "You followed the ibex without a single mistake."
-  :undecided => "Your falls don't point to any one cause yet. More climbing may settle it."
+  :crossings           => "You made more mistakes when the path crossed itself than on tidy routes of the same length."
+  :leaps               => "You made more mistakes when the ibex leapt far than when it took as many short hops."
+  :length              => "You fell more as the routes grew, and neither crossings nor long leaps stood out."
+  :nothing             => "You followed the ibex without a single mistake."
+  :undecided           => "Your falls don't point to any one cause yet. More climbing may settle it."
 }
 
 pub view Headline(found: Diagnosis) {
@@ -51,7 +51,9 @@ view ShapeSuspect(name: Str, kind: Kind, contrast: Contrast) {
     <p>"Mistakes on {contrast.pairs.size.with_noun("matched pair")}"</p>
     <Bar kind={:tidy} label="Tidy" part={tidy} whole={scale}>{tidy}</Bar>
     <Bar kind={kind} label={kind.label} part={twin} whole={scale}>{twin}</Bar>
-    <p>"{kind.label} went worse in {contrast.times_worse()}, better in {contrast.times_better()}."</p>
+    <p>
+      "{kind.label} went worse in {contrast.times_worse()}, better in {contrast.times_better()}."
+    </p>
   </Suspect>
 }
 
@@ -71,7 +73,9 @@ view Suspect(name: Str, evidence: Evidence?, children: view()) {
 view Bar(kind: Kind, label: Str, part: Int, whole: Int, children: view()) {
   <div class="bar kind-{kind.name}">
     <span>"{label} "</span>
-    <span class="track"><span class="fill" style.width="{100 * part / max(whole, 1)}%"></span></span>
+    <span class="track">
+      <span class="fill" style.width="{100 * part / max(whole, 1)}%"></span>
+    </span>
     <strong>children()</strong>
   </div>
 }

@@ -15,9 +15,19 @@ pub fn Line.crosses(self, other: Line) -> Bool {
   @separates(other.from, other.to) and other.separates(@from, @to)
 }
 
-fn Line.separates(self, a: Point, b: Point) -> Bool { @side_of(a) * @side_of(b) < 0 }
+// Whether the line goes by the point, between its own ends, at less than this distance.
+pub fn Line.passes_within(self, distance: Int, point: Point) -> Bool {
+  (across, down) = (@to.x - @from.x, @to.y - @from.y)
+  along = across * (point.x - @from.x) + down * (point.y - @from.y)
+  0 < along < across * across + down * down and @offset_of(point).abs() < distance * @length()
+}
 
-// This is 1 on one side of the line, -1 on the other, and 0 in line with it.
-fn Line.side_of(self, point: Point) -> Int {
-  ((@to.x - @from.x) * (point.y - @from.y) - (@to.y - @from.y) * (point.x - @from.x)).sign()
+fn Line.separates(self, a: Point, b: Point) -> Bool {
+  @offset_of(a).sign() * @offset_of(b).sign() < 0
+}
+
+// How far the point is to one side of the line, times the line's length. The other side is
+// negative.
+fn Line.offset_of(self, point: Point) -> Int {
+  (@to.x - @from.x) * (point.y - @from.y) - (@to.y - @from.y) * (point.x - @from.x)
 }

@@ -12,6 +12,10 @@ expect not line(0, 0, 10, 0).crosses(line(0, 5, 10, 5))
 // These would cross if the second went on further.
 expect not line(0, 0, 10, 10).crosses(line(0, 10, 4, 6))
 
+expect line(0, 50, 100, 50).passes_within(10, Point { x: 30, y: 41 })
+expect not line(0, 50, 100, 50).passes_within(10, Point { x: 30, y: 60 })
+expect not line(0, 50, 100, 50).passes_within(10, Point { x: 100, y: 50 })
+
 test "lines cross where solving for their meeting point says so" (first: Line, second: Line) {
   (ax, ay) = (F64(first.to.x - first.from.x), F64(first.to.y - first.from.y))
   (bx, by) = (F64(second.to.x - second.from.x), F64(second.to.y - second.from.y))

@@ -45,9 +45,7 @@ view Turnaround() {
 view Stage(attempt: Attempt) {
   climb = attempt.climb
 
-  <p class="eyebrow">
-    "{climb.direction.label} · {climb.route.size()} ledges · {attempt.title}"
-  </p>
+  <p class="eyebrow">"{climb.direction.label} · {climb.route.size()} ledges · {attempt.title}"</p>
   match attempt.phase {
     :watching => <Watching climb={climb}/>
     :interrupted => <Interrupted/>

@@ -10,6 +10,10 @@ const patience = 150
 // A leaping walk is this many times likelier to take a long leap than a short hop.
 const appetite_for_leaps = 5.0
 
+// A hop keeps this far from the route's other ledges. Any closer, and nobody could see whether the
+// path crossed itself there.
+const clearance = 28
+
 pub fn set_trio(length: Length, edit rng: Rng) -> Trio {
   claim result.length() == length
 
@@ -59,10 +63,15 @@ fn walk(kind: Kind, length: Int, edit rng: Rng) -> Route? {
 fn appeal(kind: Kind, so_far: [Ledge], next: Ledge) -> F64 {
   if so_far.has(next) { return 0.0 }
   hop = cliff.line_between(so_far[so_far.size - 1], next)
-  crosses_path =
-    (so_far.size - 1).any_below(at => hop.crosses(cliff.line_between(so_far[at], so_far[at + 1])))
+  if hop.length() >= long_leap and kind != :leaping { return 0.0 }
 
-  if crosses_path and kind != :tangled { return 0.0 }
-  if hop.length() < long_leap { return 1.0 }
-  if kind == :leaping { appetite_for_leaps } else { 0.0 }
+  for at in 1..so_far.size {
+    earlier = cliff.line_between(so_far[at - 1], so_far[at])
+    if hop.crosses(earlier) and kind != :tangled { return 0.0 }
+    if hop.passes_within(clearance, earlier.from) or earlier.passes_within(clearance, hop.to) {
+      return 0.0
+    }
+  }
+
+  if hop.length() >= long_leap { appetite_for_leaps } else { 1.0 }
 }
