@@ -1,10 +1,11 @@
 import ./game
 import ./guide { Guide }
+import ./keys
 import ./scene { Scene }
 import ./sheet { Sheet }
 
 view Page() {
-  <div class="world" class.evening={game.direction == :down}>
+  <div class="world" class.evening={game.direction == :down} on.keydown={keys.press(event)}>
     <header><h1>"Follow the Ibex"</h1></header>
     <main>
       <Scene/>

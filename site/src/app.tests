@@ -1,4 +1,4 @@
-import test_tabs { css, open_tab, wait }
+import test_tabs { BrowserTab, css, open_tab, wait }
 import ./cliff
 import ./ledges { name_of }
 import ./player {
@@ -36,15 +36,26 @@ test "skipping the first ledge is one mistake, and she falls" {
   expect heading(tab) == "1 mistake" and tab.count(css(".rope")) == 1
 }
 
+// Presses the pointer where a ledge is drawn, whether or not it can be clicked.
+fn click_on_ledge(tab: BrowserTab) {
+  box = tab.bounding_box(css("#ledge-5 .reach"))
+  tab.point_at(css(".world"), box.x + box.width / 2.0, box.y + box.height / 2.0)
+  tab.pointer_down()
+  tab.pointer_up()
+}
+
 test "taps do nothing while she watches, or once she has finished" {
   tab = open_tab("/")
   tab.click("Start climbing")
-  tab.click(name_of(5))
+  click_on_ledge(tab)
   route = watch(tab)
   expect tab.is_visible("0 tapped") and tab.is_disabled(css(".guide .primary"))
+  click_on_ledge(tab)
+  expect tab.is_visible("1 tapped")
+  tab.click("Step back")
 
   answer(tab, route)
-  tab.click(name_of(5))
+  click_on_ledge(tab)
   expect heading(tab) == "A clean climb"
 }
 

@@ -1,5 +1,5 @@
 // Where the ibex is on its stroll.
-import ./cliff
+import ./cliff { Ledge }
 import ./geometry { Point }
 import ./route { Route }
 
@@ -14,6 +14,8 @@ pub var trail: List<Point> = [cliff.summit]
 // down to it.
 pub var stroll_number = 0
 
+pub live ledge: Ledge? = cliff.ledges.first_where(it => cliff.position(it) == @trail.last())
+
 pub fn wait_in_meadow() {
   @trail = [cliff.meadow]
   @stroll_number += 1
@@ -22,7 +24,7 @@ pub fn wait_in_meadow() {
 // Takes the ibex from the meadow, by the route's ledges, to the summit.
 pub fn stroll(route: Route) {
   wait_in_meadow()
-  for stop in route.ledges.map(ledge => cliff.position(ledge)) + [cliff.summit] {
+  for stop in route.ledges.map(it => cliff.position(it)) + [cliff.summit] {
     await sleep(time_per_hop)
     @trail.push(stop)
   }

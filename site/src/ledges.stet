@@ -9,15 +9,43 @@ pub fn name_of(ledge: Ledge) -> Text {
   "{tier_names[cliff.tier(ledge)]} tier, {place_names[ledge % cliff.ledges_per_tier]}"
 }
 
+// Whether this key presses a button. If so, it does nothing else.
+pub fn is_press(event: KeyEvent) -> Bool {
+  if event.key != "Enter" and event.key != " " { return false }
+  event.prevent_default()
+  not event.repeat
+}
+
+pub fn focus(ledge: Ledge) { Window.focus("ledge-{ledge}") }
+
+// The arrow keys move the focus along a tier, or to the next one.
+fn steer(event: KeyEvent, from: Ledge) {
+  place = from % cliff.ledges_per_tier
+  to = match event.key {
+    "ArrowUp" => from + cliff.ledges_per_tier
+    "ArrowDown" => from - cliff.ledges_per_tier
+    "ArrowLeft" => if place > 0 { from - 1 } else { from }
+    "ArrowRight" => if place < cliff.ledges_per_tier - 1 { from + 1 } else { from }
+    else => return
+  }
+
+  event.prevent_default()
+  event.stop_propagation()
+  focus(Ledge.of(to) else from)
+}
+
 pub view Ledges(on.tap: Ledge) {
   for ledge in cliff.ledges {
     at = cliff.position(ledge)
     <g
+      id="ledge-{ledge}"
       class="ledge"
       role="button"
+      tabindex="0"
       aria-label={name_of(ledge)}
       transform="translate({at.x} {at.y})"
       on.click={on.tap(ledge)}
+      on.keydown={if is_press(event) { on.tap(ledge) } else { steer(event, ledge) }}
     >
       <rect class="reach" x="-64" y="-52" width="128" height="98" rx="18"/>
       <path class="shadow" d="M -40 10 L 50 6 L 44 34 L 22 58 L 2 44 L -18 40 Z"/>

@@ -1,4 +1,5 @@
-.scene {
+svg {
+  display: block;
   width: 100%;
   height: 100%;
   overflow: visible;
@@ -7,15 +8,17 @@
   -webkit-tap-highlight-color: transparent;
 }
 
-.open :global(.ledge), .goal { cursor: pointer }
+.scene :global(.ledge), .goal { cursor: pointer }
 
 /* A finger leaves its hover behind, which would mark the ledge, so this is only for a mouse. */
 @media (hover: hover) {
-  .open :global(.ledge:hover) { --ledge: #fff }
+  .scene :global(.ledge:hover) { --ledge: #fff }
 }
 
 .reach { fill: transparent }
 .sign { fill: var(--primary); stroke: #fff; stroke-width: 3 }
+.goal { outline: none }
+.goal:focus-visible .sign { stroke: var(--ink); stroke-width: 5 }
 .goal text { fill: #fff; font-size: 22px; font-weight: 700; text-anchor: middle }
 
 .rope { stroke: #ffd95e; stroke-width: 3; transform-origin: 0 6px; animation: pay-out 700ms }

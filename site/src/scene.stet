@@ -26,21 +26,25 @@ fn trail_of(climb: Climb) -> List<Point> {
 }
 
 pub view Scene() {
-  <svg
-    class="scene"
-    class.open={game.phase == :climbing}
-    role="group"
-    aria-hidden={game.screen == :card}
-    aria-label="The cliff"
-    viewBox="0 0 {cliff.width} {cliff.height}"
-    preserveAspectRatio="xMidYMax meet"
-  >
-    <Scenery/>
-    <Ledges on.tap={game.tap(value)}/>
-    if game.has_tapped { <Goal/> }
-    <Hopper id="ibex" key={ibex.stroll_number} trail={ibex.trail}><Ibex/></Hopper>
-    <Player/>
-  </svg>
+  // Out of her turn, the ledges can't be clicked, hovered over or focused.
+  <div class="scene" inert={game.phase != :climbing}>
+    <svg
+      role="group"
+      aria-label="The cliff"
+      viewBox="0 0 {cliff.width} {cliff.height}"
+      preserveAspectRatio="xMidYMax meet"
+    >
+      <Scenery/>
+      <Ledges on.tap={game.tap(value)}/>
+      if game.has_tapped { <Goal/> }
+      <Hopper id="ibex" key={ibex.stroll_number} trail={ibex.trail}><Ibex/></Hopper>
+      <Player/>
+    </svg>
+  </div>
+  <p id="commentary" class="sr-only" aria-live="assertive">
+    if game.phase == :watching and ibex.ledge is some(ledge) { {ledges.name_of(ledge)} }
+    if game.phase == :climbing { "Your turn" }
+  </p>
 }
 
 // She taps the summit or the meadow to end her answer.
@@ -50,9 +54,11 @@ view Goal() {
   <g
     class="goal"
     role="button"
+    tabindex="0"
     aria-label={if is_up { "The summit" } else { "The meadow" }}
     transform="translate({cliff.summit.x} {if is_up { 154 } else { 786 }})"
     on.click={game.finish()}
+    on.keydown={if ledges.is_press(event) { game.finish() }}
   >
     <rect
       class="reach"

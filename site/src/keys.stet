@@ -1,0 +1,30 @@
+// The keys that work anywhere on the page during her turn.
+import widgets/shortcuts { Command }
+import ./cliff
+import ./game
+import ./ledges
+
+pub type Shortcut = step_back | finish
+
+pub const commands: List<Command<Shortcut>> = [
+  Command { id: :step_back, label: "Step back", keys: "backspace" },
+  Command { id: :finish, label: "Finish the climb", keys: "f" },
+]
+
+var listener = shortcuts.Listener()
+
+pub fn press(event: KeyEvent) {
+  if game.phase != :climbing { return }
+
+  // A ledge keeps the arrow keys to itself, so this is only reached while none has the focus.
+  if event.key.starts_with("Arrow") {
+    event.prevent_default()
+    ledges.focus(if game.direction == :up { 0 } else { cliff.top_tier * cliff.ledges_per_tier })
+  }
+
+  shortcut = @listener.press(event, commands) else return
+  match shortcut {
+    :step_back => game.step_back()
+    :finish => game.finish()
+  }
+}

@@ -1,0 +1,35 @@
+import test_tabs { BrowserTab, css, open_tab }
+import ./player { answer, press_on, tap_all, watch }
+
+with test_tabs
+
+// Whatever a style or a screen reader could go by, for every ledge.
+fn looks(tab: BrowserTab) -> List<Text?> {
+  cliff.ledges.flat_map(ledge => {
+    ["class", "style", "transform", "tabindex", "aria-label", "aria-pressed", "aria-disabled"].map(
+      name => tab.attribute(css("#ledge-{ledge}"), name)
+    )
+  })
+}
+
+// How many shapes are on the cliff, apart from the two figures and the sign that ends a climb.
+fn shape_count(tab: BrowserTab) -> Int {
+  tab.count(css(".scene svg *:not(.hopper, .hopper *, .goal, .goal *)"))
+}
+
+test "the cliff is the same after the ibex and the climber have been over it" {
+  set_time_limit(2m)
+  tab = open_tab("/")
+  untouched = (looks(tab), shape_count(tab))
+
+  press_on(tab)
+  route = watch(tab)
+  expect (looks(tab), shape_count(tab)) == untouched
+
+  tap_all(tab, route[..3])
+  expect (looks(tab), shape_count(tab)) == untouched
+  expect tab.count(css(".ledge:focus-visible")) == 0
+
+  answer(tab, [])
+  expect (looks(tab), shape_count(tab)) == untouched
+}
