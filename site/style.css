@@ -51,6 +51,7 @@ p { margin: 0; text-wrap: wrap }
   padding: 1rem 1.5rem;
   pointer-events: none;
 
+  & button { color: var(--ink) }
   & > * { pointer-events: auto }
   & h1 { margin-right: auto; font-size: 1.75rem }
 }

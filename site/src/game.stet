@@ -1,6 +1,9 @@
 // What's happening on the page, and every way in which that can change.
+import json { Json }
 import random { Rng }
-import ./climb { Climb, Direction }
+import storage
+import widgets/dialog
+import ./climb { Climb, Direction, Taps }
 import ./cliff { Ledge }
 import ./ibex
 import ./outing { Outing }
@@ -16,22 +19,33 @@ pub type Phase = watching | interrupted | climbing | finishing | reviewing
 // A practice climb has no kind, and isn't scored.
 pub data Attempt { climb: Climb, kind: Kind?, title: Text, phase: Phase = :watching }
 
-pub type Screen = welcome | turnaround | attempt(Attempt) | card
+pub type Screen = welcome | turnaround | attempt(Attempt) | card(Outing)
 
-pub var screen = Screen.welcome
-pub var outing: Outing? = none
+// Each tab has its own outing, which outlasts a reload.
+data Progress { outing: Outing? = none }
+Progress is Json
+
+live progress = storage.slot("outing", Progress {}, area: :tab)
+pub live underway: Round? = @progress.value.outing?.underway
+
+pub var screen = first_screen()
 
 pub live attempt: Attempt? = if @screen is :attempt(current) { current } else { none }
 pub live phase: Phase? = @attempt?.phase
-pub live underway: Round? = @outing?.underway
 
 pub live direction: Direction = match @screen {
   :attempt(current) => current.climb.direction
   :turnaround => :down
-  :welcome | :card => :up
+  :welcome | :card(_) => :up
 }
 
 fn new_rng() -> Rng { random.new(Random.below(1 << 48)) }
+
+fn first_screen() -> Screen {
+  if @underway?.direction == :down { :turnaround } else { :welcome }
+}
+
+fn save(take outing: Outing?) { @progress.set(Progress { outing }) }
 
 pub fn practice() {
   var rng = new_rng()
@@ -43,7 +57,7 @@ pub fn practice() {
 pub fn start_climb() {
   if @underway is none {
     var rng = new_rng()
-    @outing = Outing(edit rng)
+    save(Outing(edit rng))
   }
 
   round = @underway else return
@@ -54,12 +68,38 @@ pub fn start_climb() {
 
 // Leaves a review for whatever comes next.
 pub fn go_on() {
-  round = @underway else {
-    @screen = :card
+  round = @underway else return show_card()
+  if round.direction == @direction { start_climb() } else { @screen = :turnaround }
+}
+
+fn show_card() {
+  outing = @progress.value.outing else return
+  @screen = if outing.rounds.is_empty() { :welcome } else { :card(outing) }
+}
+
+pub action ask_to_stop() {
+  skip if running
+
+  interrupt()
+  detail = if @progress.value.outing?.rounds.size == 0 {
+    "You haven't finished a round, so there will be no route card."
+  } else {
+    "Your route card will cover the rounds that you've finished."
+  }
+
+  if not await dialog.confirm(
+    "End this outing?",
+    detail: detail,
+    accept: "End it",
+    decline: "Keep climbing",
+  ) {
     return
   }
 
-  if round.direction == @direction { start_climb() } else { @screen = :turnaround }
+  var outing = @progress.value.outing else return
+  outing.stop_early()
+  save(outing)
+  show_card()
 }
 
 fn move_phase(from: Phase, to: Phase) {
@@ -88,12 +128,15 @@ pub live has_tapped =
 pub fn finish() {
   if not @has_tapped { return }
   current = @attempt else return
-  if current.kind is not none and edit @outing is some(scored) {
-    var rng = new_rng()
-    scored.record(current.climb.taps, edit rng)
-  }
-
+  if current.kind is not none { record(current.climb.taps) }
   move_phase(:climbing, :finishing)
+}
+
+fn record(take taps: Taps) {
+  var outing = @progress.value.outing else return
+  var rng = new_rng()
+  outing.record(taps, edit rng)
+  save(outing)
 }
 
 task show_route {

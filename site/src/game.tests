@@ -1,0 +1,106 @@
+import test_tabs { css, open_tab, wait }
+import ./player { answer, fall_three_times, heading, press_on, stage, tap_all, watch }
+
+with test_tabs
+
+test "a reload keeps her finished climbs, and shows the route in hand again" {
+  set_time_limit(2m)
+  tab = open_tab("/")
+  press_on(tab)
+  answer(tab, watch(tab))
+  press_on(tab)
+  route = watch(tab)
+  tap_all(tab, route[..2])
+
+  tab.reload()
+  tab.click("Carry on")
+  expect stage(tab) == "Going up · 4 ledges · Route 2 of 3"
+  expect watch(tab) == route and tab.is_visible("0 tapped")
+}
+
+test "a reload in the middle of a fall doesn't undo it" {
+  set_time_limit(2m)
+  tab = open_tab("/")
+  press_on(tab)
+  tap_all(tab, watch(tab)[1..])
+  press_on(tab)
+
+  tab.reload()
+  tab.click("Carry on")
+  expect stage(tab) == "Going up · 4 ledges · Route 2 of 3"
+}
+
+test "after a reload on the way down, she's reminded to go backward" {
+  set_time_limit(2m)
+  tab = open_tab("/")
+  fall_three_times(tab)
+  tab.reload()
+
+  expect heading(tab) == "Now for the way down"
+}
+
+test "two tabs each have their own outing" {
+  set_time_limit(2m)
+  (first, second) = (open_tab("/"), open_tab("/"))
+  press_on(first)
+  answer(first, watch(first))
+  second.click("Start climbing")
+
+  expect stage(second) == "Going up · 4 ledges · Route 1 of 3"
+}
+
+test "ending early scores only whole rounds" {
+  set_time_limit(2m)
+  tab = open_tab("/")
+  for _ in 0..4 {
+    press_on(tab)
+    answer(tab, watch(tab))
+  }
+
+  tab.click("End outing")
+  tab.click("End it")
+
+  expect tab.texts(css(".spans dd")) == ["4", "4", "4", "–", "–"]
+}
+
+test "ending before a round is finished goes back to the start" {
+  tab = open_tab("/")
+  press_on(tab)
+  tab.click("End outing")
+  expect tab.has_text(css("dialog"), "there will be no route card")
+  tab.click("End it")
+
+  expect tab.is_visible("Start climbing") and not tab.is_visible("End outing")
+}
+
+test "the ibex waits while she thinks about ending" {
+  tab = open_tab("/")
+  press_on(tab)
+  wait(1500ms)
+  tab.click("End outing")
+  wait(10s)
+  tab.click("Keep climbing")
+  tab.click("Watch from the start")
+
+  expect watch(tab).size == 4
+}
+
+test "she can play although nothing can be saved" {
+  set_time_limit(2m)
+  tab = open_tab("/")
+  tab.set_storage_full(true)
+  press_on(tab)
+  answer(tab, watch(tab))
+  press_on(tab)
+
+  expect stage(tab) == "Going up · 4 ledges · Route 2 of 3"
+}
+
+test "a damaged save gives a fresh start" {
+  tab = open_tab("/")
+  tab.store(:tab, "outing", `{"outing":{"rounds":[7]}}`)
+  tab.reload()
+  tab.click("Start climbing")
+
+  expect stage(tab) == "Going up · 4 ledges · Route 1 of 3"
+}
