@@ -5,7 +5,7 @@ import ./findings { Headline, Suspects }
 import ./outing { Outing }
 import ./round { Round, kinds_for }
 import ./sketch { Thumbnail }
-import ./spans { Spans }
+import ./spans { Spans, span_text }
 import ./trio { longest }
 
 pub view Card(outing: Outing) {
@@ -50,4 +50,16 @@ view RoundRoutes(round: Round) {
       </figure>
     }
   </div>
+}
+
+// The card in a few lines, to send to a friend.
+pub fn as_text(outing: Outing) -> Text {
+  var lines = ["Follow the Ibex: {diagnosis.diagnose(outing.rounds).verdict().headline}."].list()
+  for direction in Direction.all {
+    if not outing.has_tried(direction) { continue }
+    each_span = kinds_for(direction).map(kind => "{kind.name} {span_text(outing, kind, direction)}")
+    lines.push("{direction.label}: {each_span.join(", ")}")
+  }
+
+  lines.join("\n")
 }

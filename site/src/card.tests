@@ -36,6 +36,13 @@ test "the card of a climber who is thrown by crossings" {
   expect tab.texts(css("#routes-up .kind-leaping figcaption"))
     == ["Clean", "Clean", "1 mistake", "1 mistake"]
 
+  tab.click("Copy as text")
+  expect tab.copied() == """
+    Follow the Ibex: Crossings make you fall.
+    Going up: tidy 6, tangled 4, leaping 5
+    Going down: tidy 5, tangled <4
+    """
+
   tab.click("Climb again")
   expect stage(tab) == "Going up · 4 ledges · Route 1 of 3"
 }

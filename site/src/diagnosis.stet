@@ -82,13 +82,13 @@ fn tally(rounds: [Round]) -> Tally {
   Tally { climbs: rounds.size, falls: rounds.count(round => not round.is_clean(:tidy)) }
 }
 
-pub table Verdict     | label: Str            | headline: Str {
-  crossings_and_leaps | "Crossings and leaps" | "Crossings and long leaps both throw you"
-  crossings           | "Crossings"           | "Crossings make you fall"
-  leaps               | "Long leaps"          | "Long leaps make you fall"
-  length              | "Length"              | "Length makes you fall"
-  nothing             | "Nothing"             | "Nothing made you fall"
-  undecided           | "Too close to call"   | "It's too close to call"
+pub table Verdict     | headline: Str {
+  crossings_and_leaps | "Crossings and long leaps both throw you"
+  crossings           | "Crossings make you fall"
+  leaps               | "Long leaps make you fall"
+  length              | "Length makes you fall"
+  nothing             | "Nothing made you fall"
+  undecided           | "It's too close to call"
 }
 
 // Nearly everyone falls from a long enough route, so length is the verdict only when a route's

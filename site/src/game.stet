@@ -6,6 +6,7 @@ import widgets/dialog
 import ./climb { Climb, Direction, Taps }
 import ./cliff { Ledge }
 import ./ibex
+import ./logbook { Entry }
 import ./outing { Outing }
 import ./round { Round }
 import ./setter
@@ -19,7 +20,7 @@ pub type Phase = watching | interrupted | climbing | finishing | reviewing
 // A practice climb has no kind, and isn't scored.
 pub data Attempt { climb: Climb, kind: Kind?, title: Text, phase: Phase = :watching }
 
-pub type Screen = welcome | turnaround | attempt(Attempt) | card(Outing)
+pub type Screen = welcome | turnaround | attempt(Attempt) | card(Entry) | logbook
 
 // Each tab has its own outing, which outlasts a reload.
 data Progress { outing: Outing? = none }
@@ -30,13 +31,16 @@ pub live underway: Round? = @progress.value.outing?.underway
 
 pub var screen = first_screen()
 
+// The outing that has just ended, if it earned a card.
+var latest: Entry? = none
+
 pub live attempt: Attempt? = if @screen is :attempt(current) { current } else { none }
 pub live phase: Phase? = @attempt?.phase
 
 pub live direction: Direction = match @screen {
   :attempt(current) => current.climb.direction
   :turnaround => :down
-  :welcome | :card(_) => :up
+  :welcome | :card(_) | :logbook => :up
 }
 
 fn new_rng() -> Rng { random.new(Random.below(1 << 48)) }
@@ -45,7 +49,20 @@ fn first_screen() -> Screen {
   if @underway?.direction == :down { :turnaround } else { :welcome }
 }
 
-fn save(take outing: Outing?) { @progress.set(Progress { outing }) }
+pub fn set_out() { @screen = first_screen() }
+
+pub fn open_logbook() { @screen = :logbook }
+
+pub fn open_card(entry: Entry) { @screen = :card(entry) }
+
+// An outing goes into the logbook the moment that it's over, in case she never opens its card.
+fn save(outing: Outing) {
+  if not outing.is_over() { return @progress.set(Progress { outing }) }
+
+  @latest = if outing.rounds.is_empty() { none } else { Entry { ended: Clock.now(), outing } }
+  if @latest is some(entry) { logbook.add(entry) }
+  @progress.set(Progress {})
+}
 
 pub fn practice() {
   var rng = new_rng()
@@ -73,8 +90,7 @@ pub fn go_on() {
 }
 
 fn show_card() {
-  outing = @progress.value.outing else return
-  @screen = if outing.rounds.is_empty() { :welcome } else { :card(outing) }
+  if @latest is some(entry) { open_card(entry) } else { set_out() }
 }
 
 pub action ask_to_stop() {
@@ -96,7 +112,7 @@ pub action ask_to_stop() {
     return
   }
 
-  var outing = @progress.value.outing else return
+  var outing = copy @progress.value.outing else return
   outing.stop_early()
   save(outing)
   show_card()
@@ -133,7 +149,7 @@ pub fn finish() {
 }
 
 fn record(take taps: Taps) {
-  var outing = @progress.value.outing else return
+  var outing = copy @progress.value.outing else return
   var rng = new_rng()
   outing.record(taps, edit rng)
   save(outing)

@@ -10,7 +10,7 @@ pub view Guide() {
       :welcome => <Welcome/>
       :turnaround => <Turnaround/>
       :attempt(attempt) => <Stage attempt={attempt}/>
-      :card(_) => {}
+      :card(_) | :logbook => {}
     }
   </section>
 }
@@ -24,7 +24,9 @@ view Welcome() {
     "Some routes are tidy, some cross themselves, and some take long leaps. They grow as you improve, and in about five minutes your route card shows what throws you."
   </p>
   <footer>
-    <button autofocus class="primary" on.click={game.start_climb()}>if game.underway is none { "Start climbing" } else { "Carry on" }</button>
+    <button autofocus class="primary" on.click={game.start_climb()}>
+      if game.underway is none { "Start climbing" } else { "Carry on" }
+    </button>
     <button on.click={game.practice()}>"Practice first"</button>
   </footer>
 }

@@ -1,0 +1,105 @@
+import json
+import test_tabs { BrowserTab, css, open_tab }
+import ./outing { play }
+import ./player { answer, fall_three_times, press_on, watch }
+
+with test_tabs
+
+// An outing on this day of 1970, with these spans going up. Going down, each is one less.
+pub fn entry_with(day: Int, tidy: Int, tangled: Int, leaping: Int) -> Entry {
+  outing = play(seed: day, (kind, stage) => {
+    span = [tidy, tangled, leaping][Int(kind)] - Int(stage.direction)
+    if stage.length > span { 1 } else { 0 }
+  })
+
+  Entry {
+    ended: Moment.checked_from_ms(day * 86_400_000 - 43_200_000) else panic("it's in range"),
+    outing,
+  }
+}
+
+pub fn open_logbook(entries: List<Entry>) -> BrowserTab {
+  tab = open_tab("/")
+  tab.store(:local, "logbook", "\{\"entries\":{json.encode(entries)}}")
+  tab.reload()
+  tab.click("Logbook")
+  tab
+}
+
+fn spans_in_row(tab: BrowserTab, number: Int) -> List<Text> {
+  tab.texts(css("tbody tr")).get(number - 1)?.words().list().last_items(5).map(word => copy word)
+    else []
+}
+
+test "the newest outing is listed first, and opens its own card" {
+  tab = open_logbook([entry_with(1, 7, 5, 6), entry_with(2, 5, 4, 8)])
+  expect spans_in_row(tab, 1) == ["5", "4", "8", "4", "<4"]
+  expect spans_in_row(tab, 2) == ["7", "5", "6", "6", "4"]
+
+  tab.click(css("tbody tr:has(+ tr) + tr button"))
+  expect tab.texts(css(".paper > .eyebrow")) == ["Route card · Jan 1, 1970"]
+  expect tab.texts(css(".spans dd")) == ["7", "5", "6", "6", "4"]
+}
+
+test "a weakness that one outing can't show comes out over several" {
+  one = open_logbook([entry_with(1, 6, 6, 5)])
+  expect one.texts(css(".headline h2")) == ["Length makes you fall"]
+
+  four = open_logbook(List.filled_by(4, day => entry_with(day + 1, 6, 6, 5)))
+  expect four.texts(css(".headline h2")) == ["Long leaps make you fall"]
+  expect four.is_visible("Leaping went worse in 4, better in 0.")
+}
+
+test "only the last ten outings are judged together" {
+  set_time_limit(2m)
+  tab = open_logbook(
+    List.filled_by(12, day => entry_with(day + 1, 5, if day < 2 { 3 } else { 5 }, 5))
+  )
+
+  expect tab.is_visible("Over your last 10 outings")
+    and tab.is_visible("Tangled went worse in 0, better in 0.")
+}
+
+test "an outing is logged once, even if she reloads before opening its card" {
+  set_time_limit(2m)
+  tab = open_tab("/")
+  fall_three_times(tab)
+  tab.click("Turn around")
+  for _ in 0..2 {
+    press_on(tab)
+    answer(tab, watch(tab))
+  }
+
+  expect tab.is_visible("See your route card")
+  tab.reload()
+  tab.click("Logbook")
+
+  expect tab.count(css("tbody button")) == 1
+}
+
+test "outings from two tabs are both kept" {
+  set_time_limit(2m)
+  tabs = [open_tab("/"), open_tab("/")]
+  for tab in tabs { fall_three_times(tab) }
+  for tab in tabs {
+    tab.click("End outing")
+    tab.click("End it")
+  }
+
+  tabs[0].click("Logbook")
+
+  expect tabs[0].count(css("tbody button")) == 2
+}
+
+test "erasing asks first, and leaves an empty logbook" {
+  tab = open_logbook([entry_with(1, 5, 5, 5)])
+  tab.click("Erase logbook")
+  tab.press("escape")
+  expect tab.count(css("tbody button")) == 1
+
+  tab.click("Erase logbook")
+  tab.click("Erase")
+  tab.reload()
+  tab.click("Logbook")
+  expect tab.is_visible("Finish an outing, and its route card will be kept here.")
+}
