@@ -11,6 +11,7 @@
   --ink: #252b45;
 }
 
+dialog { background: var(--paper) }
 h1, h2, h3 { margin: 0; color: var(--ink); font-family: var(--font-heading) }
 p { margin: 0; text-wrap: wrap }
 

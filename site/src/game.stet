@@ -10,6 +10,7 @@ import ./logbook { Entry }
 import ./outing { Outing }
 import ./round { Round }
 import ./setter
+import ./sound
 import ./trio { Kind }
 
 // This is long enough to see her top out or fall.
@@ -67,7 +68,7 @@ fn save(outing: Outing) {
 pub fn practice() {
   var rng = new_rng()
   climb = Climb { route: setter.set_practice(edit rng), direction: @direction }
-  @screen = :attempt(Attempt { climb, kind: none, title: "Practice" })
+  begin(Attempt { climb, kind: none, title: "Practice" })
 }
 
 // Shows the outing's next route, and sets out on a new outing if none is underway.
@@ -80,7 +81,12 @@ pub fn start_climb() {
   round = @underway else return
   climb = round.next_climb() else return
   title = "Route {round.answers.size + 1} of {round.order.size}"
-  @screen = :attempt(Attempt { climb, kind: round.next_kind(), title })
+  begin(Attempt { climb, kind: round.next_kind(), title })
+}
+
+fn begin(take next: Attempt) {
+  sound.prepare()
+  @screen = :attempt(next)
 }
 
 // Leaves a review for whatever comes next.
@@ -129,7 +135,7 @@ pub fn watch_again() { move_phase(:interrupted, :watching) }
 
 pub fn tap(ledge: Ledge) {
   if edit @screen is :attempt(current) and current.phase == :climbing {
-    _ = current.climb.tap(ledge)
+    if current.climb.tap(ledge) { sound.footstep() }
   }
 }
 
@@ -146,6 +152,7 @@ pub fn finish() {
   current = @attempt else return
   if current.kind is not none { record(current.climb.taps) }
   move_phase(:climbing, :finishing)
+  if current.climb.is_clean() { sound.yodel() } else { sound.fall() }
 }
 
 fn record(take taps: Taps) {
@@ -189,7 +196,7 @@ task show_off {
 
   var rng = new_rng()
   loop {
-    await ibex.stroll(setter.set_trio(5, edit rng).tangled)
+    await ibex.stroll(setter.set_trio(5, edit rng).tangled, is_heard: false)
     await sleep(3s)
   }
 }

@@ -2,10 +2,12 @@
 import ./cliff { Ledge }
 import ./geometry { Point }
 import ./route { Route }
+import ./sound
 
 // Every hop takes the same time, so a long leap gives her no longer to look.
-const time_per_hop = 1s
-const time_to_land = 500ms
+const time_in_air = 400ms
+const time_on_ledge = 600ms
+const time_to_get_ready = 1s
 
 // The places where it has stood on this stroll. Only the last two are ever drawn from.
 pub var trail: List<Point> = [cliff.summit]
@@ -22,12 +24,13 @@ pub fn wait_in_meadow() {
 }
 
 // Takes the ibex from the meadow, by the route's ledges, to the summit.
-pub fn stroll(route: Route) {
+pub fn stroll(route: Route, is_heard: Bool = true) {
   wait_in_meadow()
+  await sleep(time_to_get_ready - time_on_ledge)
   for stop in route.ledges.map(it => cliff.position(it)) + [cliff.summit] {
-    await sleep(time_per_hop)
+    await sleep(time_on_ledge)
     @trail.push(stop)
+    await sleep(time_in_air)
+    if is_heard { sound.hoofbeat() }
   }
-
-  await sleep(time_to_land)
 }

@@ -1,0 +1,39 @@
+// The title, and the buttons along the top of the page.
+import icons { Icon }
+import ./game
+import ./help { Help }
+import ./sound
+
+pub view Header() {
+  var shows_help = false
+
+  fn open_help() {
+    game.interrupt()
+    @shows_help = true
+  }
+
+  <header>
+    <h1>"Follow the Ibex"</h1>
+    if game.underway is not none {
+      <button class="ghost" aria-label="End outing" on.click={game.ask_to_stop()}>
+        <Icon name={icons.flag}/><span class="wide-only">"End outing"</span>
+      </button>
+    }
+    if game.attempt is none and game.screen != :logbook {
+      <button class="ghost" aria-label="Logbook" on.click={game.open_logbook()}>
+        <Icon name={icons.book_open}/><span class="wide-only">"Logbook"</span>
+      </button>
+    }
+    <button class="ghost" aria-label="How it works" on.click={open_help()}>
+      <Icon name={icons.circle_question_mark}/><span class="wide-only">"How it works"</span>
+    </button>
+    <button
+      class="ghost icon"
+      aria-label={if sound.is_on { "Turn sound off" } else { "Turn sound on" }}
+      on.click={sound.toggle()}
+    >
+      <Icon name={if sound.is_on { icons.volume_2 } else { icons.volume_x }}/>
+    </button>
+  </header>
+  if @shows_help { <Help on.close={@shows_help = false}/> }
+}

@@ -1,0 +1,23 @@
+import test_tabs { css, open_tab, wait }
+import ./player { heading, press_on }
+
+with test_tabs
+
+test "the ibex waits while she reads the help" {
+  tab = open_tab("/")
+  press_on(tab)
+  tab.click("How it works")
+  expect tab.texts(css(".examples strong")) == ["Tidy", "Tangled", "Leaping"]
+  wait(1m)
+  tab.click("Got it")
+
+  expect heading(tab) == "The ibex waited for you"
+}
+
+test "sound stays off after a reload" {
+  tab = open_tab("/")
+  tab.click("Turn sound off")
+  tab.reload()
+
+  expect tab.is_visible("Turn sound on")
+}

@@ -1,0 +1,51 @@
+// Explains the game, and how its routes are matched.
+import random
+import widgets/dialog
+import widgets/shortcuts
+import ./keys
+import ./setter
+import ./sketch { Thumbnail }
+import ./trio { Kind, Trio }
+
+const example = example_trio()
+
+fn example_trio() -> Trio {
+  var rng = random.new(2)
+  setter.set_trio(6, edit rng)
+}
+
+table description(kind: Kind) -> Str {
+  :tidy    => "Never crosses itself"
+  :tangled => "Just as far, but crosses itself"
+  :leaping => "Takes leaps of 7 m or more"
+}
+
+pub view Help(on.close) {
+  <dialog.Dialog aria-label="How it works" on.close={on.close()}>
+    <div class="help">
+      <h2 tabindex="-1" autofocus>"How it works"</h2>
+      <p>
+        "Watch the ibex, tap the same ledges in the same order, and then top out. Each round has three routes with exactly the same number of hops, in a shuffled order."
+      </p>
+      <div class="examples">
+        for kind in Kind.all {
+          <figure class="kind-{kind.name}">
+            <Thumbnail route={example.route(kind)} label="A {kind.name} route"/>
+            <figcaption><strong>{kind.label}</strong> " {description(kind)}"</figcaption>
+          </figure>
+        }
+      </div>
+      <p>
+        "Climb any of them cleanly, and the next round has one more ledge. Fall from them all, and you turn around, to retrace tidy and tangled routes downward."
+      </p>
+      <p>
+        "Your answer is lined up with the route before it's marked. A skipped ledge is one mistake, and so is an extra one, a wrong one, or a swap of two neighbors."
+      </p>
+      <div class="wide-only">
+        <p>"The arrow keys move among the ledges, and Enter taps one."</p>
+        <shortcuts.Sheet commands={keys.commands}/>
+      </div>
+      <button class="primary" on.click={on.close()}>"Got it"</button>
+    </div>
+  </dialog.Dialog>
+}
