@@ -83,7 +83,7 @@ p { margin: 0; text-wrap: wrap }
 
   & h2 { display: flex; align-items: baseline; justify-content: space-between; font-size: 1.65rem }
   & h2 small { font: 500 1rem var(--font-sans); color: var(--muted-foreground) }
-  & footer { display: flex; gap: 0.5rem; margin-top: auto; padding-top: 0.25rem }
+  & footer { display: flex; gap: 0.5rem; margin-top: auto; padding-top: 0.25rem; position: sticky; bottom: 0 }
   & footer button { flex: auto; min-height: 2.75rem; font-size: 1rem }
 }
 

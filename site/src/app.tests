@@ -140,3 +140,33 @@ test "if the page is hidden while the ibex climbs, it starts again when she's re
   answer(tab, route)
   expect route.size == 4 and heading(tab) == "A clean climb"
 }
+
+test "on a phone, a double tap on Turn around doesn't skip what it says next" {
+  set_time_limit(2m)
+  tab = open_tab("/")
+  tab.resize(390, 760)
+  fall_three_times(tab)
+  box = tab.bounding_box("Turn around")
+  tab.double_click("Turn around")
+
+  expect heading(tab) == "Now for the way down" and tab.bounding_box("Start down").overlaps(box)
+}
+
+test "on a small phone, the guide covers no ledge, and no ledge moves between watching and climbing" {
+  tab = open_tab("/")
+  (width, height) = each((320, 568), (390, 760), (740, 360))
+  tab.resize(width, height)
+  press_on(tab)
+  boxes = tab.bounding_boxes(css(".ledge .reach"))
+  tap_all(tab, watch(tab))
+
+  guide = tab.bounding_box(css(".guide"))
+  expect tab.bounding_boxes(css(".ledge .reach")) == boxes
+  expect not (boxes + [tab.bounding_box(css(".goal .sign"))]).any(box => box.overlaps(guide))
+  expect not tab.overflows_horizontally(css("html"))
+}
+
+test "random clicking breaks nothing" {
+  set_time_limit(3m)
+  open_tab("/").run_random_steps(150)
+}

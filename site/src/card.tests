@@ -1,5 +1,5 @@
 import test_tabs { css, open_tab }
-import ./player { play_outing, stage }
+import ./player { answer, play_outing, points, press_on, stage, watch }
 
 with test_tabs
 
@@ -17,6 +17,7 @@ test "the card of a climber who is thrown by crossings" {
   })
 
   expect tab.texts(css(".headline h2")) == ["Crossings make you fall"]
+  expect tab.has_text(css(".headline"), "Length plays its part too.")
   expect tab.texts(css("#spans-up dt")) == ["Tidy", "Tangled", "Leaping"]
   expect tab.texts(css("#spans-up dd")) == ["6", "4", "5"]
   expect tab.texts(css("#spans-down dd")) == ["5", "<4"]
@@ -54,4 +55,25 @@ test "the card of a climber who fell off everything claims nothing" {
   expect tab.texts(css(".headline h2")) == ["It's too close to call"]
   expect tab.texts(css(".spans dd")) == ["<4", "<4", "<4", "<4", "<4"]
   expect tab.texts(css(".badge")) == ["Too few climbs", "No sign", "Too few climbs"]
+}
+
+test "the card draws each route that she climbed, under its own kind" {
+  set_time_limit(2m)
+  tab = open_tab("/")
+  var drawn = Map<Text, Text>()
+  for _ in 0..3 {
+    press_on(tab)
+    route = watch(tab)
+    answer(tab, route)
+    drawn[tab.texts(css(".measures strong")).join("")] = points(route)
+  }
+
+  tab.click("End outing")
+  tab.click("End it")
+
+  for label, line in drawn {
+    expect tab.attribute(css(".round svg[aria-label='{label}'] polyline"), "points") == line
+  }
+
+  expect drawn.size == 3 and tab.texts(css(".headline h2")) == ["Nothing made you fall"]
 }

@@ -16,6 +16,9 @@ pub view Headline(found: Diagnosis) {
     <h2>{found.verdict().headline}</h2>
     <p>
       {explanation(found.verdict())}
+      if found.verdict() != :length and found.length.evidence() != :absent {
+        " Length plays its part too."
+      }
       if found.is_tentative() { " That could still be luck, so climb again to be surer." }
     </p>
   </hgroup>

@@ -2,6 +2,7 @@
 import icons { Icon }
 import ./climb { Climb, most_taps }
 import ./game { Attempt }
+import ./onward { Onward }
 import ./review { Review }
 
 pub view Guide() {
@@ -24,9 +25,9 @@ view Welcome() {
     "Some routes are tidy, some cross themselves, and some take long leaps. They grow as you improve, and in about five minutes your route card shows what throws you."
   </p>
   <footer>
-    <button autofocus class="primary" on.click={game.start_climb()}>
+    <Onward on.press={game.start_climb()}>
       if game.underway is none { "Start climbing" } else { "Carry on" }
-    </button>
+    </Onward>
     <button on.click={game.practice()}>"Practice first"</button>
   </footer>
 }
@@ -39,7 +40,7 @@ view Turnaround() {
     ", from the last ledge to the first."
   </p>
   <footer>
-    <button autofocus class="primary" on.click={game.start_climb()}>"Start down"</button>
+    <Onward on.press={game.start_climb()}>"Start down"</Onward>
     <button on.click={game.practice()}>"Practice first"</button>
   </footer>
 }
@@ -73,7 +74,7 @@ view Watching(climb: Climb) {
 view Interrupted() {
   <h2>"The ibex waited for you"</h2>
   <footer>
-    <button autofocus class="primary" on.click={game.watch_again()}>"Watch from the start"</button>
+    <Onward on.press={game.watch_again()}>"Watch from the start"</Onward>
   </footer>
 }
 

@@ -66,3 +66,8 @@ pub fn play_outing(tab: BrowserTab, limit: fn(Route, Bool) -> Int) {
     answer(tab, wanted[if route.size() > limit(route, is_down) { 1 } else { 0 }..])
   }
 }
+
+// The ledges as a drawn line lists them.
+pub fn points(ledges: [Ledge]) -> Text {
+  ledges.map(ledge => cliff.position(ledge)).map(at => "{at.x},{at.y}").join(" ")
+}

@@ -1,11 +1,13 @@
 .review, .notes { display: grid; gap: 0.6rem; align-content: start }
+.review :global(.sketch) { max-height: max(10rem, 100dvh - 29rem) }
+.measures span { white-space: nowrap }
 .measures { color: var(--muted-foreground); font-size: 0.875rem }
 .measures strong { display: block; color: var(--kind); font-size: 1rem }
 .slips { margin: 0; padding: 0; list-style: none; font-size: 0.9rem }
 .slips li { margin: 0 }
 .key { color: var(--primary-text); font-size: 0.8rem }
 
-@media (orientation: portrait), (max-height: 780px) {
+@media (orientation: portrait), (max-height: 620px) {
   .review { grid-template-columns: 1fr 1fr; gap: 0.75rem }
   .notes { gap: 0.3rem; line-height: 1.3 }
 }

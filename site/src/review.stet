@@ -2,6 +2,7 @@
 import ./cliff
 import ./climb { Climb }
 import ./game { Attempt }
+import ./onward { Onward }
 import ./route { Route }
 import ./sketch { Sketch }
 import ./slips
@@ -19,17 +20,17 @@ pub view Review(attempt: Attempt) {
     <div class="notes">
       <p class="measures">
         <strong>"{attempt.kind?.label else "Practice"} route"</strong> " "
-        {measures(attempt.climb.route)}
+        <Measures route={attempt.climb.route}/>
       </p>
       if mistakes > 0 { <Slips climb={attempt.climb}/> }
     </div>
   </div>
   <footer>
     if attempt.kind is none {
-      <button autofocus class="primary" on.click={game.start_climb()}>"Climb for real"</button>
+      <Onward on.press={game.start_climb()}>"Climb for real"</Onward>
       <button on.click={game.practice()}>"Practice again"</button>
     } else {
-      <button autofocus class="primary" on.click={game.go_on()}>{next_label()}</button>
+      <Onward on.press={game.go_on()}>{next_label()}</Onward>
     }
   </footer>
 }
@@ -49,10 +50,12 @@ view Slips(climb: Climb) {
   <p class="key">"The dashed line is your path."</p>
 }
 
-fn measures(route: Route) -> Text {
+view Measures(route: Route) {
   meters = F64(route.distance()) / F64(cliff.units_per_meter)
-  crossings = route.crossings().with_noun("crossing")
-  "{meters.to_fixed(1)} m, {crossings}, {route.long_leaps().with_noun("long leap")}"
+
+  <span>"{meters.to_fixed(1)} m,"</span> " "
+  <span>"{route.crossings().with_noun("crossing")},"</span> " "
+  <span>{route.long_leaps().with_noun("long leap")}</span>
 }
 
 fn next_label() -> Text {

@@ -1,12 +1,8 @@
 import test_tabs { css, open_tab }
 import ./cliff { Ledge }
-import ./player { answer, fall_three_times, press_on, watch }
+import ./player { answer, fall_three_times, points, press_on, watch }
 
 with test_tabs
-
-fn points(ledges: [Ledge]) -> Text {
-  ledges.map(ledge => cliff.position(ledge)).map(at => "{at.x},{at.y}").join(" ")
-}
 
 fn meters(ledges: [Ledge]) -> F64 {
   List

@@ -82,7 +82,10 @@ view Player() {
   so_far = climb.map(current => trail_of(current)) else [start_of(game.direction)]
   trail = if has_arrived { so_far + [end_of(game.direction)] } else { so_far }
 
-  <Hopper id="climber" key={(ibex.stroll_number, game.direction)} trail={trail}>
+  // She reappears at her start for each route, but not for the strolls on the first screen.
+  start_number = if climb is none { 0 } else { ibex.stroll_number }
+
+  <Hopper id="climber" key={(start_number, game.direction)} trail={trail}>
     if has_fallen {
       <g class="swinging">
         <path class="rope" d="M 0 6 V 66"/>

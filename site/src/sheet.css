@@ -1,6 +1,8 @@
 .desk { position: absolute; inset: 4.25rem 0 0; overflow: auto; padding: 0 0.5rem }
 
 .paper {
+  --background: var(--paper);
+
   display: grid;
   grid-template-columns: 100%;
   gap: 1.6rem;
@@ -11,7 +13,7 @@
   border-radius: 18px;
   outline: none;
   background: var(--paper);
-  box-shadow: 0 12px 40px #252b4540;
+  box-shadow: 0 20px 30px -10px #252b4560;
 }
 
 .paper > .eyebrow { margin-bottom: -1.2rem }
@@ -30,7 +32,7 @@ footer {
   background: var(--paper);
 }
 
-footer button { min-height: 2.75rem; font-size: 1rem }
+footer :global(button) { min-height: 2.75rem; font-size: 1rem }
 
 @media (orientation: portrait), (max-height: 520px) {
   .desk { top: 3rem }
