@@ -22,7 +22,7 @@ view Welcome() {
     "Watch the ibex stroll up the cliff. Then tap the same ledges, in the same order, from memory."
   </p>
   <p class="wide-only">
-    "Some routes are tidy, some cross themselves, and some take long leaps. They grow as you improve, and in about five minutes your route card shows what throws you."
+    "Some routes are tidy, some cross themselves, and some take long leaps. They grow as you improve, and after five or ten minutes your route card shows what throws you."
   </p>
   <footer>
     <Onward on.press={game.start_climb()}>

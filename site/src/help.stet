@@ -36,7 +36,7 @@ pub view Help(on.close) {
         }
       </div>
       <p>
-        "Climb any of them cleanly, and the next round has one more ledge. Fall from them all, and you turn around, to retrace tidy and tangled routes downward."
+        "Climb any of them cleanly, and the next round has one more ledge, up to {trio.longest}. Fall from them all, and you turn around, to retrace tidy and tangled routes downward."
       </p>
       <p>
         "Your answer is lined up with the route before it's marked. A skipped ledge is one mistake, and so is an extra one, a wrong one, or a swap of two neighbors."

@@ -1,5 +1,5 @@
 .review, .notes { display: grid; gap: 0.6rem; align-content: start }
-.review :global(.sketch) { max-height: max(10rem, 100dvh - 29rem) }
+.review :global(.sketch) { max-height: max(10rem, 100dvh - 30.5rem) }
 .measures span { white-space: nowrap }
 .measures { color: var(--muted-foreground); font-size: 0.875rem }
 .measures strong { display: block; color: var(--kind); font-size: 1rem }
