@@ -37,6 +37,8 @@ test "the card of a climber who is thrown by crossings" {
   expect tab.texts(css("#routes-up .kind-leaping figcaption"))
     == ["Clean", "Clean", "1 mistake", "1 mistake"]
 
+  expect tab.count(css(".fell")) == 10
+
   tab.click("Copy as text")
   expect tab.copied() == """
     Follow the Ibex: Crossings make you fall.

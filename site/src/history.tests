@@ -103,3 +103,26 @@ test "erasing asks first, and leaves an empty logbook" {
   tab.click("Logbook")
   expect tab.is_visible("Finish an outing, and its route card will be kept here.")
 }
+
+test "each column sorts by its own spans" {
+  (label, column) = each(
+    ("Tidy up", 0),
+    ("Tangled up", 1),
+    ("Leaping up", 2),
+    ("Tidy down", 3),
+    ("Tangled down", 4),
+  )
+  tab = open_logbook([entry_with(1, 5, 7, 6), entry_with(2, 6, 5, 7), entry_with(3, 7, 6, 5)])
+  tab.click(css("th button", text: label))
+  spans = [1, 2, 3].map(row => copy spans_in_row(tab, row)[column])
+
+  expect spans.is_sorted() or spans.reversed().is_sorted()
+}
+
+test "a verdict that rests on two rounds is said to be unsure" {
+  unsure = open_logbook([entry_with(1, 7, 6, 7)])
+  expect unsure.has_text(css(".headline"), "could still be luck")
+
+  sure = open_logbook([entry_with(1, 7, 5, 7)])
+  expect not sure.has_text(css(".headline"), "could still be luck")
+}

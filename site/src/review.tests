@@ -56,9 +56,14 @@ test "if she forgets to go backward, she's told so" {
   fall_three_times(tab)
   tab.click("Turn around")
   tab.click("Start down")
-  answer(tab, watch(tab))
+  route = watch(tab)
+  answer(tab, route)
 
   expect tab.has_text(css(".slips"), "That was the way up.")
+  numbers = route
+    .map(ledge => cliff.position(ledge))
+    .flat_map(at => tab.texts(css(".stop[transform='translate({at.x} {at.y})']")))
+  expect numbers == ["4", "3", "2", "1"]
 }
 
 test "a long list of mistakes is cut short" {
