@@ -2,7 +2,6 @@
 import icons { Icon }
 import ./climb { Climb, most_taps }
 import ./game { Attempt }
-import ./onward { Onward }
 import ./review { Review }
 
 pub view Guide() {
@@ -25,9 +24,9 @@ view Welcome() {
     "Some routes are tidy, some cross themselves, and some take long leaps. They grow as you improve, and after five or ten minutes your route card shows what throws you."
   </p>
   <footer>
-    <Onward on.press={game.start_climb()}>
+    <button autofocus class="primary" on.click={game.start_climb()}>
       if game.underway is none { "Start climbing" } else { "Carry on" }
-    </Onward>
+    </button>
     <button on.click={game.practice()}>"Practice first"</button>
   </footer>
 }
@@ -40,7 +39,7 @@ view Turnaround() {
     ", from the last ledge to the first."
   </p>
   <footer>
-    <Onward on.press={game.start_climb()}>"Start down"</Onward>
+    <button autofocus class="primary" on.click={game.start_climb()}>"Start down"</button>
     <button on.click={game.practice()}>"Practice first"</button>
   </footer>
 }
@@ -74,7 +73,7 @@ view Watching(climb: Climb) {
 view Interrupted() {
   <h2>"The ibex waited for you"</h2>
   <footer>
-    <Onward on.press={game.watch_again()}>"Watch from the start"</Onward>
+    <button autofocus class="primary" on.click={game.watch_again()}>"Watch from the start"</button>
   </footer>
 }
 

@@ -2,7 +2,6 @@
 import ./cliff
 import ./climb { Climb }
 import ./game { Attempt }
-import ./onward { Onward }
 import ./route { Route }
 import ./sketch { Sketch }
 import ./slips
@@ -27,10 +26,10 @@ pub view Review(attempt: Attempt) {
   </div>
   <footer>
     if attempt.kind is none {
-      <Onward on.press={game.start_climb()}>"Climb for real"</Onward>
+      <button autofocus class="primary" on.click={game.start_climb()}>"Climb for real"</button>
       <button on.click={game.practice()}>"Practice again"</button>
     } else {
-      <Onward on.press={game.go_on()}>{next_label()}</Onward>
+      <button autofocus class="primary" on.click={game.go_on()}>{next_label()}</button>
     }
   </footer>
 }

@@ -32,7 +32,7 @@ footer {
   background: var(--paper);
 }
 
-footer :global(button) { min-height: 2.75rem; font-size: 1rem }
+footer button { min-height: 2.75rem; font-size: 1rem }
 
 @media (orientation: portrait), (max-height: 520px) {
   .desk { top: 3rem }

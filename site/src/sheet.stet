@@ -7,7 +7,6 @@ import ./card { Card }
 import ./game
 import ./history { History }
 import ./logbook { Entry }
-import ./onward { Onward }
 
 pub view CardSheet(entry: Entry) {
   <Paper label="Route card">
@@ -15,9 +14,9 @@ pub view CardSheet(entry: Entry) {
     <Card outing={entry.outing}/>
     <footer>
       if game.underway is none {
-        <Onward has_focus={false} on.press={game.start_climb()}>"Climb again"</Onward>
+        <button class="primary" on.click={game.start_climb()}>"Climb again"</button>
       } else {
-        <Onward has_focus={false} on.press={game.set_out()}>"Back to the cliff"</Onward>
+        <button class="primary" on.click={game.set_out()}>"Back to the cliff"</button>
       }
       <button on.click={await share(entry)}>
         <Icon name={icons.clipboard_copy}/>"Copy as text"
@@ -39,7 +38,7 @@ pub view LogbookSheet() {
     <p class="eyebrow">"Your logbook"</p>
     <History entries={logbook.entries} on.open={game.open_card(value)}/>
     <footer>
-      <Onward has_focus={false} on.press={game.set_out()}>"Back to the cliff"</Onward>
+      <button class="primary" on.click={game.set_out()}>"Back to the cliff"</button>
       if not logbook.entries.is_empty() {
         <button class="ghost" on.click={await ask_to_erase()}>"Erase logbook"</button>
       }
