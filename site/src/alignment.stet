@@ -1,8 +1,6 @@
 // Lines an answer up with its route. Comparing them place by place would count every ledge after a
 // skipped one as wrong, so this finds the explanation that needs the fewest mistakes.
-import ./alignment_lemmas {
-  all_kept, choose_best, extend_best, is_best_with, kept_steps, no_mistakes, one_skipped,
-}
+import ./alignment_lemmas { all_kept, choose_best, extend_best, is_best_with, one_skipped }
 import ./cliff { Ledge }
 
 pub type Step =
@@ -62,9 +60,7 @@ pub fn align(route: [Ledge], answer: [Ledge]) -> List<Step> {
 
   var search = Search { route: route.list(), answer: answer.list() }
   steps = search.best_from(0, 0)
-  proof no_mistakes(steps)
   proof all_kept(route)
-  prove explains(kept_steps(route), route, route)
   prove every at in 0..route.size {
     if answer == route[..at] + route[at + 1..] { mistakes(steps) <= 1 }
   } by {

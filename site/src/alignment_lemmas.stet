@@ -77,17 +77,6 @@ pub proof fn all_kept(ledges: [Ledge]) {
   }
 }
 
-pub proof fn no_mistakes(steps: [Step]) {
-  claim if cost(steps) == 0 {
-    steps.flat_map(step => step.asked()) == steps.flat_map(step => step.given())
-  }
-
-  if steps.size > 0 {
-    no_mistakes(steps[1..])
-    prove steps == [steps[0]] + steps[1..]
-  }
-}
-
 // Keeping every ledge but the skipped one costs one mistake, and the best can't cost more.
 pub proof fn one_skipped(steps: [Step], route: [Ledge], answer: [Ledge], at: Int) {
   require is_best(steps, route, answer) and 0 <= at < route.size
@@ -96,6 +85,8 @@ pub proof fn one_skipped(steps: [Step], route: [Ledge], answer: [Ledge], at: Int
   all_kept(route[..at])
   all_kept(route[at + 1..])
   witness = kept_steps(route[..at]) + [Step.skipped(route[at])] + kept_steps(route[at + 1..])
-  prove cost(witness) == 1
+
+  // It's a fair explanation of the answer, so `is_best` applies to it.
   prove explains(witness, route, route[..at] + route[at + 1..])
+  prove cost(witness) == 1
 }
