@@ -3,7 +3,7 @@
 import json { Json }
 import random { Rng }
 import ./climb { Direction, Taps }
-import ./round { Round, Stage }
+import ./round { Round, Stage, has_gained }
 import ./trio { Kind, Length, longest, shortest }
 
 // Only whole rounds are scored, so every route that counts has its twin counted too.
@@ -24,6 +24,20 @@ pub fn Outing.record(edit self, take taps: Taps, edit rng: Rng) {
   claim @rounds.starts_with(old @rounds)
   claim if @is_over() and not old @is_over() { next_stage(@rounds) is none }
 
+  // The answer is kept as it was given, against the route that was due, and no other is touched.
+  claim if old @underway is some(earlier) {
+    if earlier.answers.size + 1 == earlier.order.size {
+      @rounds.size == old @rounds.size + 1 and has_gained(@rounds[old @rounds.size], earlier, taps)
+    } else {
+      @rounds == old @rounds and @underway is some(later) and has_gained(later, earlier, taps)
+    }
+  } else {
+    identical(self, old self)
+  }
+
+  // A new round starts with no answers.
+  claim if @rounds.size > old @rounds.size and @underway is some(next) { next.answers.is_empty() }
+
   var round = @underway else return
   round.record(taps)
   if round.is_complete() {
@@ -34,7 +48,11 @@ pub fn Outing.record(edit self, take taps: Taps, edit rng: Rng) {
   }
 }
 
-pub fn Outing.stop_early(edit self) { @underway = none }
+pub fn Outing.stop_early(edit self) {
+  claim @is_over() and @rounds == old @rounds
+
+  @underway = none
+}
 
 fn next_round(rounds: [Round], edit rng: Rng) -> Round? { Round(try next_stage(rounds), edit rng) }
 

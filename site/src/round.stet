@@ -10,6 +10,8 @@ pub data Stage { direction: Direction, length: Length }
 
 // Long leaps are only tried on the way up, which keeps an outing short.
 pub fn kinds_for(direction: Direction) -> List<Kind> {
+  claim result.has(:tidy) and result.has(:tangled) and result.has(:leaping) == (direction == :up)
+
   match direction {
     :up => [:tidy, :tangled, :leaping]
     :down => [:tidy, :tangled]
@@ -29,6 +31,7 @@ pub Round is Json
 
 pub fn Round.new(stage: Stage, edit rng: Rng) -> Round {
   claim result.stage() == stage and not result.is_complete()
+  claim every kind: Kind { result.climb(kind) is none }
 
   var order = kinds_for(stage.direction)
   rng.shuffle(edit order)
@@ -42,22 +45,63 @@ pub fn Round.is_complete(self) -> Bool { @answers.size == @order.size }
 pub fn Round.next_kind(self) -> Kind? { try @order.get(@answers.size) }
 
 pub fn Round.next_climb(self) -> Climb? {
+  claim (result is none) == @is_complete()
+
+  // It's a route of this round that she hasn't had yet, with nothing tapped.
+  claim if result is some(climb) {
+    @next_kind() is some(kind)
+      and @climb(kind) is none
+      and climb == Climb { route: @routes.route(kind), direction: @direction, taps: [] }
+  }
+
   Climb { route: @routes.route(try @next_kind()), direction: @direction }
 }
 
 pub fn Round.record(edit self, take taps: Taps) {
   require not @is_complete()
   claim @stage() == old @stage()
+  claim has_gained(self, old self, taps)
 
   @answers.push(taps)
 }
 
+// Whether `later` is `earlier` with just one more climb: the one that was due, with these taps.
+pub spec fn has_gained(later: Round, earlier: Round, taps: Taps) -> Bool {
+  later.routes == earlier.routes
+    and later.direction == earlier.direction
+    and later.order == earlier.order
+    and earlier.next_kind() is some(due)
+    and earlier.next_climb() is some(shown)
+    and later.climb(due) == Climb { ..shown, taps }
+    and every kind: Kind { kind == due or later.climb(kind) == earlier.climb(kind) }
+}
+
 // Her try at this kind of route, if she has had it.
 pub fn Round.climb(self, kind: Kind) -> Climb? {
+  claim if result is some(climb) {
+    climb.route == @routes.route(kind) and climb.direction == @direction
+  }
+
+  // An answer belongs to the route that had its place in the order.
+  claim every at, taps in @answers {
+    if @order[at] == kind { result?.taps == taps }
+  }
+
+  claim (result is not none) == @order[..@answers.size].has(kind)
+  claim if @is_complete() { (result is not none) == kinds_for(@direction).has(kind) }
+
   taps = try @answers.get(try @order.find(kind))
   Climb { route: @routes.route(kind), direction: @direction, taps }
 }
 
-pub fn Round.is_clean(self, kind: Kind) -> Bool { @climb(kind) is some(climb) and climb.is_clean() }
+pub fn Round.is_clean(self, kind: Kind) -> Bool {
+  claim result == (@climb(kind) is some(climb) and climb.taps == climb.wanted())
 
-pub fn Round.has_clean_climb(self) -> Bool { Kind.all.any(kind => @is_clean(kind)) }
+  @climb(kind) is some(climb) and climb.is_clean()
+}
+
+pub fn Round.has_clean_climb(self) -> Bool {
+  claim result == (@is_clean(:tidy) or @is_clean(:tangled) or @is_clean(:leaping))
+
+  Kind.all.any(kind => @is_clean(kind))
+}

@@ -69,6 +69,12 @@ fn is_untangled_match(route: Route, other: Route) -> Bool {
 pub fn Trio.length(self) -> Length { @tidy.size() }
 
 pub fn Trio.route(self, kind: Kind) -> Route {
+  // Each kind's route is what its name says, and as long as the others.
+  claim (result.crossings() > 0) == (kind == :tangled)
+  claim (result.long_leaps() > 0) == (kind == :leaping)
+  claim result.size() == @length()
+  claim result == [@tidy, @tangled, @leaping][Int(kind)]
+
   match kind {
     :tidy => @tidy
     :tangled => @tangled
