@@ -5,11 +5,15 @@ import ./guide { Guide }
 import ./header { Header }
 import ./keys
 import ./logbook
+import ./outing
 import ./scene { Scene }
 import ./sheet { CardSheet, LogbookSheet }
 
 // The logbook is only ever erased after she has said yes.
 claim before logbook.erase() { dialog.confirm returned true }
+
+// Only finishing a climb adds an answer to an outing.
+claim never uses outing.Outing.record except [game.finish]
 
 view Page() {
   <div class="world" class.evening={game.direction == :down} on.keydown={keys.press(event)}>

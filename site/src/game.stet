@@ -44,6 +44,15 @@ pub live direction: Direction = match @screen {
   :welcome | :card(_) | :logbook => :up
 }
 
+// Until she answers, the route on the screen is the one that her answer will be kept against.
+tested claim if @attempt is some(current)
+    and current.kind is not none
+    and current.phase is :watching | :interrupted | :climbing {
+  @underway is some(round)
+    and round.next_kind() == current.kind
+    and round.next_climb() == Climb { ..current.climb, taps: [] }
+}
+
 fn new_rng() -> Rng { random.new(Random.below(1 << 48)) }
 
 fn first_screen() -> Screen {

@@ -1,5 +1,6 @@
 import test_tabs { css, open_tab, wait }
 import ./player { answer, fall_three_times, heading, press_on, stage, tap_all, watch }
+import ./route { route_over }
 
 with test_tabs
 
@@ -103,4 +104,49 @@ test "a damaged save gives a fresh start" {
   tab.click("Start climbing")
 
   expect stage(tab) == "Going up · 4 ledges · Route 1 of 3"
+}
+
+data SavedLogbook { entries: List<Entry> }
+SavedLogbook is Json
+
+// Each of these is wrong in its own way, so an answer that's altered or misfiled would show.
+fn wrong_answers(route: List<Ledge>) -> List<List<Ledge>> {
+  [
+    route[1..].list(),
+    route + [route[0]],
+    route.reversed(),
+    route,
+    [route[3], route[1], route[3], route[1], route[0]],
+  ]
+}
+
+test "the logbook keeps each answer as she tapped it, beside the route that she watched" {
+  set_time_limit(2m)
+  tab = open_tab("/")
+  var played = List<Climb>()
+  for number, direction in [Direction.up, :up, :up, :down, :down] {
+    if number == 3 { tab.click("Turn around") }
+    press_on(tab)
+    route = watch(tab)
+    taps = wrong_answers(route)[number]
+    answer(tab, taps)
+    played.push(Climb { route: route_over(route), direction, taps })
+  }
+
+  saved = json.decode<SavedLogbook>(tab.stored(:local, "logbook") else "")
+  rounds = saved.entries.flat_map(entry => entry.outing.rounds)
+  expect rounds.flat_map(round => round.order.filter_map(kind => round.climb(kind))) == played
+}
+
+test "practice in the middle of an outing leaves its answers alone" {
+  set_time_limit(2m)
+  tab = open_tab("/")
+  press_on(tab)
+  answer(tab, watch(tab))
+  saved = tab.stored(:tab, "outing")
+  tab.reload()
+  tab.click("Practice first")
+  answer(tab, watch(tab))
+
+  expect saved is not none and tab.stored(:tab, "outing") == saved
 }
