@@ -15,7 +15,11 @@ pub type Outing { pub readonly rounds: List<Round> = [], pub readonly underway: 
 
 pub Outing is Json
 
-pub fn Outing.new(edit rng: Rng) -> Outing { Outing { underway: next_round([], edit rng) } }
+pub fn Outing.new(edit rng: Rng) -> Outing {
+  claim result.rounds.is_empty() and result.underway is some(round) and round.answers.is_empty()
+
+  Outing { underway: next_round([], edit rng) }
+}
 
 pub fn Outing.is_over(self) -> Bool { @underway is none }
 
@@ -23,6 +27,10 @@ pub fn Outing.is_over(self) -> Bool { @underway is none }
 pub fn Outing.record(edit self, take taps: Taps, edit rng: Rng) {
   claim @rounds.starts_with(old @rounds)
   claim if @is_over() and not old @is_over() { next_stage(@rounds) is none }
+  claim if is_in_order(old @rounds) { is_in_order(@rounds) }
+
+  // An outing never ends by itself until she has finished a round going down.
+  claim if @is_over() and not old @is_over() { @has_tried(:down) }
 
   // The answer is kept as it was given, against the route that was due, and no other is touched.
   claim if old @underway is some(earlier) {
@@ -57,6 +65,21 @@ pub fn Outing.stop_early(edit self) {
 fn next_round(rounds: [Round], edit rng: Rng) -> Round? { Round(try next_stage(rounds), edit rng) }
 
 fn next_stage(rounds: [Round]) -> Stage? {
+  claim if rounds.is_empty() { result == Stage { direction: :up, length: shortest } }
+
+  // Going up always leads to going down, which starts again from the shortest routes.
+  claim if rounds.last() is some(previous)
+      and previous.direction == :up
+      and is_last_one_way(previous) {
+    result == Stage { direction: :down, length: shortest }
+  }
+
+  // Nothing but the end of the way down ends an outing.
+  claim (result is none)
+    == (rounds.last() is some(previous)
+      and previous.direction == :down
+      and is_last_one_way(previous))
+
   // Routes never grow by more than a ledge, or after she has fallen off every one of a round.
   claim if result is some(next) and next.length > shortest {
     rounds.last() is some(previous)
@@ -83,7 +106,36 @@ fn next_stage(rounds: [Round]) -> Stage? {
   }
 }
 
+// Whether she fell from every route of the round, or its routes were as long as they get.
+spec fn is_last_one_way(round: Round) -> Bool {
+  not round.has_clean_climb() or round.routes.length() == longest
+}
+
+// This holds of a new outing's rounds, and `record` keeps it. It isn't a claim of the type, which
+// would be tested on loading, and make old logbooks unreadable if the rule for lengthening changed.
+spec fn is_in_order(rounds: [Round]) -> Bool {
+  every at in 0..rounds.size { next_stage(rounds[..at]) == rounds[at].stage() }
+}
+
+// However she climbs, an outing is over within seven rounds each way, and has gone both ways.
+pub proof fn turns_around_and_ends(rounds: [Round]) {
+  require is_in_order(rounds)
+  claim rounds.size <= 14
+  claim if rounds.last() is some(last) {
+    rounds[0].direction == :up
+      and rounds.size <= last.routes.length() - 3 + (if last.direction == :down { 7 } else { 0 })
+  }
+
+  claim if next_stage(rounds) is none {
+    every direction: Direction { rounds.any(round => round.direction == direction) }
+  }
+
+  if rounds.size > 0 { turns_around_and_ends(rounds[..rounds.size - 1]) }
+}
+
 pub fn Outing.has_tried(self, direction: Direction) -> Bool {
+  claim result == any round in @rounds { round.direction == direction }
+
   @rounds.any(round => round.direction == direction)
 }
 

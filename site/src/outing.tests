@@ -50,6 +50,12 @@ test "each kind of route has its own span in each direction" {
   expect Kind.all.map(kind => outing.span(kind, :down)) == [4, 6, none]
 }
 
+test "she turns around after the longest routes, even if she then falls at once" {
+  outing = play((_, stage) => if stage.direction == :up { 0 } else { 1 })
+
+  expect lengths(outing, :up) == [4, 5, 6, 7, 8, 9, 10] and lengths(outing, :down) == [4]
+}
+
 test "an early slip doesn't cap a span" {
   outing = play((kind, stage) => if stage.length > 6 or (kind == :tidy and stage.length == 4) {
     1
