@@ -1,4 +1,5 @@
 // Works out whether length, crossings or long leaps make her fall.
+import ./diagnosis_claims { are_twins, has_both, is_from, is_split_by_length, is_tally_of }
 import ./round { Round }
 import ./trio { Kind, shortest }
 
@@ -43,6 +44,11 @@ pub data Reach { cut: Int, shorter: Tally, longer: Tally }
 // Length is blamed if she fell from a greater share of the longer routes. That's clear if the share
 // is greater by a half, and she fell from them more than once.
 pub fn Reach.evidence(self) -> Evidence {
+  claim (result != :absent) == (@longer.falls * @shorter.climbs > @shorter.falls * @longer.climbs)
+
+  // One fall is never a strong sign.
+  claim if result == :clear { @longer.falls >= 2 }
+
   gap = @longer.falls * @shorter.climbs - @shorter.falls * @longer.climbs
   if gap <= 0 { return :absent }
   if @longer.falls >= 2 and 2 * gap >= @longer.climbs * @shorter.climbs { :clear } else { :hint }
@@ -51,6 +57,10 @@ pub fn Reach.evidence(self) -> Evidence {
 pub data Diagnosis { length: Reach, crossings: Contrast, leaps: Contrast }
 
 pub fn diagnose(rounds: [Round]) -> Diagnosis {
+  claim are_twins(result.crossings.pairs, rounds, :tangled)
+  claim are_twins(result.leaps.pairs, rounds, :leaping)
+  claim is_split_by_length(result.length, rounds)
+
   Diagnosis {
     length: reach(rounds),
     crossings: contrast(rounds, :tangled),
@@ -60,6 +70,17 @@ pub fn diagnose(rounds: [Round]) -> Diagnosis {
 
 // A route is only ever compared with its twin from the same round.
 fn contrast(rounds: [Round], kind: Kind) -> Contrast {
+  claim are_twins(result.pairs, rounds, kind)
+  claim every pair in result.pairs {
+    any round in rounds { is_from(pair, round, kind) }
+  }
+
+  claim every round in rounds {
+    if has_both(round, kind) {
+      any pair in result.pairs { is_from(pair, round, kind) }
+    }
+  }
+
   pairs = rounds.filter_map(round => {
     Pair { twin: (try round.climb(kind)).mistakes(), tidy: (try round.climb(:tidy)).mistakes() }
   })
@@ -68,6 +89,13 @@ fn contrast(rounds: [Round], kind: Kind) -> Contrast {
 }
 
 fn reach(rounds: [Round]) -> Reach {
+  claim is_split_by_length(result, rounds)
+
+  // The cut is halfway from the shortest routes to the longest that she tried, rounded down.
+  claim every round in rounds { round.routes.length() <= 2 * result.cut - shortest + 1 }
+  claim rounds.is_empty()
+    or any round in rounds { round.routes.length() >= 2 * result.cut - shortest }
+
   longest_tried = rounds.map(round => Int(round.routes.length())).max() else shortest
   cut = (shortest + longest_tried) / 2
 
@@ -79,6 +107,8 @@ fn reach(rounds: [Round]) -> Reach {
 }
 
 fn tally(rounds: [Round]) -> Tally {
+  claim is_tally_of(result, rounds)
+
   Tally { climbs: rounds.size, falls: rounds.count(round => not round.is_clean(:tidy)) }
 }
 
