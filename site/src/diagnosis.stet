@@ -36,7 +36,15 @@ pub fn Contrast.evidence(self) -> Evidence {
   if lead * lead >= 2 * differed { :hint } else { :absent }
 }
 
-pub data Tally { climbs: Int, falls: Int }
+// The sign that the card shows, which is none if she climbed too few routes to compare.
+pub fn Contrast.sign(self) -> Evidence? {
+  claim (result is none) == (@pairs.size < 2)
+  claim (result else :absent) == @evidence()
+
+  if @pairs.size > 1 { @evidence() } else { none }
+}
+
+pub data Tally { climbs: Size, falls: Size } where falls <= climbs
 
 // How she did on tidy routes of up to `cut` ledges, and on longer ones.
 pub data Reach { cut: Int, shorter: Tally, longer: Tally }
@@ -52,6 +60,13 @@ pub fn Reach.evidence(self) -> Evidence {
   gap = @longer.falls * @shorter.climbs - @shorter.falls * @longer.climbs
   if gap <= 0 { return :absent }
   if @longer.falls >= 2 and 2 * gap >= @longer.climbs * @shorter.climbs { :clear } else { :hint }
+}
+
+pub fn Reach.sign(self) -> Evidence? {
+  claim (result is none) == (@longer.climbs == 0)
+  claim (result else :absent) == @evidence()
+
+  if @longer.climbs > 0 { @evidence() } else { none }
 }
 
 pub data Diagnosis { length: Reach, crossings: Contrast, leaps: Contrast }
@@ -124,6 +139,16 @@ pub table Verdict     | headline: Str {
 // Nearly everyone falls from a long enough route, so length is the verdict only when a route's
 // shape isn't.
 pub fn Diagnosis.verdict(self) -> Verdict {
+  // The headline names a shape exactly when a sign is shown for it.
+  claim (result is :crossings | :crossings_and_leaps) == (@crossings.sign() is some(:hint | :clear))
+  claim (result is :leaps | :crossings_and_leaps) == (@leaps.sign() is some(:hint | :clear))
+
+  // It names length exactly when that has the only sign.
+  claim (result == :length)
+    == (@length.sign() is some(:hint | :clear)
+      and @crossings.sign() is not some(:hint | :clear)
+      and @leaps.sign() is not some(:hint | :clear))
+
   match (@crossings.evidence() != :absent, @leaps.evidence() != :absent) {
     (true, true) => :crossings_and_leaps
     (true, false) => :crossings
@@ -141,9 +166,23 @@ fn Diagnosis.is_flawless(self) -> Bool {
 
 // Whether the verdict rests on no more than a hint.
 pub fn Diagnosis.is_tentative(self) -> Bool {
+  claim result
+    == (@crossings.sign() == :hint
+      or @leaps.sign() == :hint
+      or (@verdict() == :length and @length.sign() == :hint))
+
   match @verdict() {
     :length => @length.evidence() == :hint
     :nothing | :undecided => false
     else => @crossings.evidence() == :hint or @leaps.evidence() == :hint
   }
+}
+
+// Whether length shows a sign that the headline doesn't name.
+pub fn Diagnosis.blames_length_too(self) -> Bool {
+  claim result
+    == (@length.sign() is some(:hint | :clear)
+      and @verdict() is :crossings | :leaps | :crossings_and_leaps)
+
+  @verdict() != :length and @length.evidence() != :absent
 }

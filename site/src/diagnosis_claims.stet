@@ -1,7 +1,7 @@
 // What the diagnosis has to mean, in terms of her climbs. Nothing here runs.
 import ./alignment
 import ./diagnosis { Pair, Reach, Tally, diagnose }
-import ./round { Round }
+import ./round { Round, kinds_for }
 import ./trio { Kind, shortest }
 
 // The mistakes in the best alignment of her answer with this route of the round.
@@ -57,4 +57,55 @@ pub proof fn blames_only_real_trouble(rounds: [Round]) {
 
 spec fn went_worse(round: Round, kind: Kind) -> Bool {
   mistakes_on(round, kind) is some(twin) and mistakes_on(round, :tidy) is some(tidy) and twin > tidy
+}
+
+// She's told that nothing made her fall exactly when she climbed, and never fell.
+pub proof fn praises_only_clean_outings(rounds: [Round]) {
+  require every round in rounds { round.is_complete() }
+
+  spec found = diagnose(rounds)
+  claim (found.verdict() == :nothing) == (not rounds.is_empty() and rounds.all(is_faultless))
+
+  prove every round in rounds {
+    has_both(round, :tangled) and is_faultless(round) == has_no_mistakes(round)
+  } by {
+    faultless_means_no_mistakes(round)
+  }
+
+  prove rounds.is_empty() == (found.crossings.pairs + found.leaps.pairs).is_empty()
+  prove if rounds.all(is_faultless) { found.length.longer.falls == 0 }
+  prove if rounds.all(is_faultless) {
+    every pair in found.crossings.pairs { pair.tidy == 0 and pair.twin == 0 }
+  }
+
+  prove if rounds.all(is_faultless) {
+    every pair in found.leaps.pairs { pair.tidy == 0 and pair.twin == 0 }
+  }
+
+  prove if found.verdict() == :nothing {
+    every pair in found.crossings.pairs { pair.tidy == 0 and pair.twin == 0 }
+  }
+
+  prove if found.verdict() == :nothing {
+    every pair in found.leaps.pairs { pair.tidy == 0 and pair.twin == 0 }
+  }
+
+  prove if found.verdict() == :nothing {
+    every round in rounds { has_no_mistakes(round) }
+  }
+}
+
+spec fn is_faultless(round: Round) -> Bool {
+  every kind in kinds_for(round.direction) { round.is_clean(kind) }
+}
+
+spec fn has_no_mistakes(round: Round) -> Bool {
+  mistakes_on(round, :tidy) == 0
+    and mistakes_on(round, :tangled) == 0
+    and (mistakes_on(round, :leaping) else 0) == 0
+}
+
+proof fn faultless_means_no_mistakes(round: Round) {
+  require round.is_complete()
+  claim has_both(round, :tangled) and is_faultless(round) == has_no_mistakes(round)
 }

@@ -16,9 +16,7 @@ pub view Headline(found: Diagnosis) {
     <h2>{found.verdict().headline}</h2>
     <p>
       {explanation(found.verdict())}
-      if found.verdict() != :length and found.length.evidence() != :absent {
-        " Length plays its part too."
-      }
+      if found.blames_length_too() { " Length plays its part too." }
       if found.is_tentative() { " That could still be luck, so climb again to be surer." }
     </p>
   </hgroup>
@@ -35,7 +33,7 @@ pub view Suspects(found: Diagnosis) {
 view LengthSuspect(reach: Reach) {
   (shorter, longer) = (reach.shorter, reach.longer)
 
-  <Suspect name="Length" evidence={if longer.climbs > 0 { reach.evidence() } else { none }}>
+  <Suspect name="Length" evidence={reach.sign()}>
     <p>"Falls from tidy routes, by their ledges"</p>
     <Bar kind={:tidy} label="Up to {reach.cut}" part={shorter.falls} whole={shorter.climbs}>
       "{shorter.falls} of {shorter.climbs}"
@@ -50,7 +48,7 @@ view ShapeSuspect(name: Str, kind: Kind, contrast: Contrast) {
   (tidy, twin) = (contrast.tidy_mistakes(), contrast.twin_mistakes())
   scale = max(contrast.pairs.size, max(tidy, twin))
 
-  <Suspect name={name} evidence={if contrast.pairs.size > 1 { contrast.evidence() } else { none }}>
+  <Suspect name={name} evidence={contrast.sign()}>
     <p>"Mistakes on {contrast.pairs.size.with_noun("matched pair")}"</p>
     <Bar kind={:tidy} label="Tidy" part={tidy} whole={scale}>{tidy}</Bar>
     <Bar kind={kind} label={kind.label} part={twin} whole={scale}>{twin}</Bar>

@@ -1,0 +1,92 @@
+import random
+import test_tabs { BrowserTab, css }
+import ./climb { Direction }
+import ./history { entry_with, open_logbook }
+import ./logbook { Entry }
+import ./outing { play }
+
+with test_tabs
+
+fn headline(tab: BrowserTab) -> Text { tab.texts(css(".headline h2")).join("") }
+
+test "each verdict is put in its own words, over the signs that it rests on" {
+  ((tidy, tangled, leaping), title, reason, signs) = each(
+    (
+      (7, 5, 5),
+      "Crossings and long leaps both throw you",
+      "on tangled and on leaping",
+      ["Strong sign", "Strong sign", "Weak sign"],
+    ),
+    (
+      (7, 5, 7),
+      "Crossings make you fall",
+      "crossed itself",
+      ["Strong sign", "Strong sign", "No sign"],
+    ),
+    ((7, 7, 5), "Long leaps make you fall", "leapt far", ["Strong sign", "No sign", "Weak sign"]),
+    (
+      (6, 6, 6),
+      "Length makes you fall",
+      "as the routes grew",
+      ["Strong sign", "No sign", "No sign"],
+    ),
+    (
+      (11, 11, 11),
+      "Nothing made you fall",
+      "without a single mistake",
+      ["No sign", "No sign", "No sign"],
+    ),
+    ((11, 11, 9), "It's too close to call", "any one cause", ["No sign", "No sign", "No sign"]),
+  )
+  tab = open_logbook([entry_with(1, tidy, tangled, leaping)])
+
+  expect headline(tab) == title and tab.has_text(css(".headline p"), reason)
+  expect tab.texts(css(".badge")).join(", ") == signs.join(", ")
+}
+
+// How many ledges an erratic climber leaves off this route, which is how many mistakes she makes.
+// The seed's lowest three bits say which kinds of route she's weak on.
+fn erratic(seed: Size, kind: Kind, direction: Direction, length: Int) -> Int {
+  var rng = random.new(((seed * 3 + Int(kind)) * 2 + Int(direction)) * 11 + length)
+  is_weakness = (seed >> Int(kind)) % 2 == 1
+  if rng.below(10) < (if is_weakness { 7 } else { 2 }) { 1 + rng.below(3) } else { 0 }
+}
+
+test "an erratic climber's figures add up, and her headline agrees with her signs" {
+  set_time_limit(2m)
+  seed = each(0..40)
+  outing = play(seed: seed, (kind, stage) => erratic(seed, kind, stage.direction, stage.length))
+  stages = outing.rounds.map(round => round.stage())
+  tab = open_logbook([Entry { ended: Clock.now(), outing }])
+  is_on_card = each(false, true)
+  if is_on_card { tab.click(css("tbody button")) }
+
+  cut = (4 + (stages.map(stage => Int(stage.length)).max() else 4)) / 2
+  var bars = List<Text>(), comparisons = List<Text>()
+  for (label, is_longer) in [("Up to", false), ("Over", true)] {
+    side = stages.filter(stage => (stage.length > cut) == is_longer)
+    falls = side.count(stage => erratic(seed, :tidy, stage.direction, stage.length) > 0)
+    bars.push("{label} {cut} {falls} of {side.size}")
+  }
+
+  for kind in [Kind.tangled, :leaping] {
+    pairs = stages
+      .filter(stage => kind == :tangled or stage.direction == :up)
+      .map(stage => [Kind.tidy, kind].map(it => erratic(seed, it, stage.direction, stage.length)))
+    (worse, better) = (pairs.count(it => it[1] > it[0]), pairs.count(it => it[1] < it[0]))
+    bars += ["Tidy {pairs.sum(it => it[0])}", "{kind.label} {pairs.sum(it => it[1])}"]
+    comparisons.push("{kind.label} went worse in {worse}, better in {better}.")
+  }
+
+  expect tab.texts(css(".bar")) == bars
+  expect tab.texts(css(".bar + p")) == comparisons
+
+  [length, crossings, leaps] = tab.texts(css(".badge"))
+      .map(it => it == "Weak sign" or it == "Strong sign")
+    else panic("there are three suspects")
+  told = tab.texts(css(".headline")).join("")
+  expect headline(tab).contains("Crossings") == crossings
+  expect headline(tab).contains("ong leaps") == leaps
+  expect headline(tab).contains("Length") == (length and not crossings and not leaps)
+  expect told.contains("Length plays its part too.") == (length and (crossings or leaps))
+}
