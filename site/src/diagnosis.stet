@@ -1,5 +1,7 @@
 // Works out whether length, crossings or long leaps make her fall.
-import ./diagnosis_claims { are_twins, has_both, is_from, is_split_by_length, is_tally_of }
+import ./diagnosis_claims {
+  are_both_clean, are_twins, has_both, is_split_by_length, is_tally_of, went_worse,
+}
 import ./round { Round }
 import ./trio { Kind, shortest }
 
@@ -86,15 +88,13 @@ pub fn diagnose(rounds: [Round]) -> Diagnosis {
 // A route is only ever compared with its twin from the same round.
 fn contrast(rounds: [Round], kind: Kind) -> Contrast {
   claim are_twins(result.pairs, rounds, kind)
-  claim every pair in result.pairs {
-    any round in rounds { is_from(pair, round, kind) }
+  claim if result.times_worse() > 0 {
+    any round in rounds { went_worse(round, kind) }
   }
 
-  claim every round in rounds {
-    if has_both(round, kind) {
-      any pair in result.pairs { is_from(pair, round, kind) }
-    }
-  }
+  claim result.pairs.is_empty() == rounds.all(round => not has_both(round, kind))
+  claim result.pairs.all(pair => pair == Pair { tidy: 0, twin: 0 })
+    == rounds.all(round => are_both_clean(round, kind))
 
   pairs = rounds.filter_map(round => {
     Pair { twin: (try round.climb(kind)).mistakes(), tidy: (try round.climb(:tidy)).mistakes() }

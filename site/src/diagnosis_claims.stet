@@ -6,6 +6,9 @@ import ./trio { Kind, shortest }
 
 // The mistakes in the best alignment of her answer with this route of the round.
 spec fn mistakes_on(round: Round, kind: Kind) -> Int? {
+  claim (result is none) == (round.climb(kind) is none)
+  claim (result == 0) == round.is_clean(kind)
+
   climb = try round.climb(kind)
   alignment.cost(climb.steps())
 }
@@ -14,16 +17,13 @@ pub spec fn has_both(round: Round, kind: Kind) -> Bool {
   round.climb(:tidy) is not none and round.climb(kind) is not none
 }
 
-pub spec fn is_from(pair: Pair, round: Round, kind: Kind) -> Bool {
-  mistakes_on(round, :tidy) == pair.tidy and mistakes_on(round, kind) == pair.twin
-}
-
 // There's one pair for each round in which she climbed both routes, and both figures come from it.
 pub spec fn are_twins(pairs: [Pair], rounds: [Round], kind: Kind) -> Bool {
-  pairs.map(pair => (some(pair.tidy), some(pair.twin)))
-    == rounds
-      .filter(round => has_both(round, kind))
-      .map(round => (mistakes_on(round, :tidy), mistakes_on(round, kind)))
+  compared = rounds.filter(round => has_both(round, kind))
+  pairs.size == compared.size and every at in 0..pairs.size {
+    mistakes_on(compared[at], :tidy) == pairs[at].tidy
+      and mistakes_on(compared[at], kind) == pairs[at].twin
+  }
 }
 
 // Whether the tally has each of these rounds once, and a fall for each tidy route that wasn't
@@ -37,26 +37,33 @@ pub spec fn is_split_by_length(found: Reach, rounds: [Round]) -> Bool {
     and is_tally_of(found.longer, rounds.filter(round => round.routes.length() > found.cut))
 }
 
-// Whatever its thresholds are, the verdict never blames something that gave her no trouble.
-pub proof fn blames_only_real_trouble(rounds: [Round]) {
-  spec verdict = diagnose(rounds).verdict()
-  claim if verdict is :crossings | :crossings_and_leaps {
+// Whatever its thresholds are, the verdict never blames a shape that gave her no extra trouble.
+pub proof fn blames_only_shapes_that_went_worse(rounds: [Round]) {
+  spec found = diagnose(rounds)
+  claim if found.verdict() is :crossings | :crossings_and_leaps {
     any round in rounds { went_worse(round, :tangled) }
   }
 
-  claim if verdict is :leaps | :crossings_and_leaps {
+  claim if found.verdict() is :leaps | :crossings_and_leaps {
     any round in rounds { went_worse(round, :leaping) }
   }
+}
 
-  claim if verdict == :length {
+pub spec fn went_worse(round: Round, kind: Kind) -> Bool {
+  mistakes_on(round, kind) is some(twin) and mistakes_on(round, :tidy) is some(tidy) and twin > tidy
+}
+
+// Nor does it blame length unless she fell from a tidy route that's longer than the shortest.
+pub proof fn blames_length_only_after_a_fall(rounds: [Round]) {
+  spec found = diagnose(rounds)
+  claim if found.verdict() == :length or found.blames_length_too() {
     any round in rounds {
       round.routes.length() > shortest and not round.is_clean(:tidy)
     }
   }
-}
 
-spec fn went_worse(round: Round, kind: Kind) -> Bool {
-  mistakes_on(round, kind) is some(twin) and mistakes_on(round, :tidy) is some(tidy) and twin > tidy
+  prove found.length.cut >= shortest
+  prove if found.length.sign() is some(:hint | :clear) { found.length.longer.falls > 0 }
 }
 
 // She's told that nothing made her fall exactly when she climbed, and never fell.
@@ -67,45 +74,27 @@ pub proof fn praises_only_clean_outings(rounds: [Round]) {
   claim (found.verdict() == :nothing) == (not rounds.is_empty() and rounds.all(is_faultless))
 
   prove every round in rounds {
-    has_both(round, :tangled) and is_faultless(round) == has_no_mistakes(round)
+    has_both(round, :tangled)
+      and is_faultless(round)
+        == (are_both_clean(round, :tangled) and are_both_clean(round, :leaping))
   } by {
-    faultless_means_no_mistakes(round)
+    faultless_by_pairs(round)
   }
 
-  prove rounds.is_empty() == (found.crossings.pairs + found.leaps.pairs).is_empty()
+  prove rounds.is_empty() == (found.crossings.pairs.is_empty() and found.leaps.pairs.is_empty())
   prove if rounds.all(is_faultless) { found.length.longer.falls == 0 }
-  prove if rounds.all(is_faultless) {
-    every pair in found.crossings.pairs { pair.tidy == 0 and pair.twin == 0 }
-  }
-
-  prove if rounds.all(is_faultless) {
-    every pair in found.leaps.pairs { pair.tidy == 0 and pair.twin == 0 }
-  }
-
-  prove if found.verdict() == :nothing {
-    every pair in found.crossings.pairs { pair.tidy == 0 and pair.twin == 0 }
-  }
-
-  prove if found.verdict() == :nothing {
-    every pair in found.leaps.pairs { pair.tidy == 0 and pair.twin == 0 }
-  }
-
-  prove if found.verdict() == :nothing {
-    every round in rounds { has_no_mistakes(round) }
-  }
 }
 
 spec fn is_faultless(round: Round) -> Bool {
   every kind in kinds_for(round.direction) { round.is_clean(kind) }
 }
 
-spec fn has_no_mistakes(round: Round) -> Bool {
-  mistakes_on(round, :tidy) == 0
-    and mistakes_on(round, :tangled) == 0
-    and (mistakes_on(round, :leaping) else 0) == 0
+pub spec fn are_both_clean(round: Round, kind: Kind) -> Bool {
+  if has_both(round, kind) { round.is_clean(:tidy) and round.is_clean(kind) } else { true }
 }
 
-proof fn faultless_means_no_mistakes(round: Round) {
+proof fn faultless_by_pairs(round: Round) {
   require round.is_complete()
-  claim has_both(round, :tangled) and is_faultless(round) == has_no_mistakes(round)
+  claim has_both(round, :tangled)
+  claim is_faultless(round) == (are_both_clean(round, :tangled) and are_both_clean(round, :leaping))
 }
