@@ -88,5 +88,7 @@ pub proof fn one_skipped(steps: [Step], route: [Ledge], answer: [Ledge], at: Int
 
   // It's a fair explanation of the answer, so `is_best` applies to it.
   prove explains(witness, route, route[..at] + route[at + 1..])
+
+  // Its only mistake is the skip.
   prove cost(witness) == 1
 }
