@@ -1,0 +1,61 @@
+import json
+import random
+import test_tabs { BrowserTab, open_tab, wait }
+import ./outing { Outing }
+import ./player { heading, is_standing_at, press_on }
+
+with test_tabs
+
+fn is_at(tab: BrowserTab, place: Point) -> Bool { is_standing_at(tab, "ibex", place.x, place.y) }
+
+// The ibex leaps once a second, to the millisecond, and her turn comes as it lands on the summit.
+fn expect_even_stroll(tab: BrowserTab, route: Route) {
+  var here = cliff.meadow
+  for next in route.ledges.map(it => cliff.position(it)) + [cliff.summit] {
+    wait(999ms)
+    expect is_at(tab, here)
+    wait(1ms)
+    expect is_at(tab, next)
+    here = next
+  }
+
+  wait(399ms)
+  expect heading(tab) == "Watch the ibex"
+  wait(1ms)
+  expect heading(tab) == "Your turn 0 tapped" and is_at(tab, cliff.summit)
+}
+
+// Carries on with this outing, and gives the route that's due.
+fn resume(tab: BrowserTab, outing: Outing) -> Route {
+  tab.store(:tab, "outing", "\{\"outing\":{json.encode(outing)}}")
+  tab.reload()
+  press_on(tab)
+  outing.underway?.next_climb()?.route else panic("the outing is underway")
+}
+
+test "the ibex takes the route that was set, at one pace for every kind, length and direction" {
+  set_time_limit(3m)
+  tab = open_tab("/")
+  var rng = random.new(1)
+  var outing = Outing(edit rng), shown = 0
+  while outing.underway?.next_climb() is some(climb) {
+    expect_even_stroll(tab, resume(tab, outing))
+    outing.record(climb.wanted(), edit rng)
+    shown += 1
+  }
+
+  // That's three kinds going up and two going down, at each of seven lengths.
+  expect shown == 35
+}
+
+test "a route that's shown again is the same one, at the same pace" {
+  tab = open_tab("/")
+  var rng = random.new(1)
+  route = resume(tab, Outing(edit rng))
+  wait(each(200ms, 1200ms, 2700ms, 5399ms))
+  tab.hide()
+  tab.show()
+  tab.click("Watch from the start")
+
+  expect_even_stroll(tab, route)
+}
