@@ -49,8 +49,9 @@ async function steer(page, from, to) {
 // Each way of playing begins her turn, and says how the cliff should look between her taps.
 const inputs = {
   async mouse(page, untouched) {
+    const before = await look(page);
     await page.hover("#ledge-5 .reach");
-    assert.ok((await look(page)).pixels !== untouched.pixels, "a picture should show the hover");
+    assert.ok((await look(page)).pixels !== before.pixels, "a picture should show the hover");
 
     return {
       betweenTaps: untouched,
@@ -61,6 +62,28 @@ const inputs = {
       stepBack: () => page.click(".guide footer button + button"),
       finish: () => page.click(".goal .sign"),
     };
+  },
+
+  // A key press makes the browser show its focus, wherever the last click left that.
+  async mouseAndKeys(page, untouched) {
+    return {
+      ...(await inputs.mouse(page, untouched)),
+      stepBack: () => page.press("Backspace"),
+      finish: () => page.press("f"),
+    };
+  },
+
+  // The keyboard's cursor was on show until she reached for the mouse.
+  async keysThenMouse(page, untouched) {
+    await page.press("ArrowUp");
+    return inputs.mouse(page, untouched);
+  },
+
+  // And it comes back when she reaches for the keys.
+  async mouseThenKeys(page, untouched, direction) {
+    await page.click("#ledge-5 .reach");
+    await page.click(".guide footer button + button");
+    return inputs.keyboard(page, untouched, direction);
   },
 
   async finger(page, untouched) {
@@ -127,19 +150,24 @@ async function climb(page, { input, kind, direction }) {
 
 const plays = [
   { input: "mouse", direction: "up", kind: "tangled" },
-  { input: "finger", direction: "up", kind: "leaping" },
-  { input: "keyboard", direction: "up", kind: "tidy" },
   { input: "mouse", direction: "down", kind: "tidy" },
-  { input: "finger", direction: "down", kind: "tangled" },
+  { input: "keyboard", direction: "up", kind: "tidy" },
   { input: "keyboard", direction: "down", kind: "tangled" },
+  { input: "finger", direction: "up", kind: "leaping", isPhone: true },
+  { input: "finger", direction: "down", kind: "tangled", isPhone: true },
+  // A laptop with a touch screen says that it can hover, and a finger leaves its hover behind.
+  { input: "finger", direction: "up", kind: "tidy", isPhone: false },
+  { input: "mouseAndKeys", direction: "up", kind: "leaping" },
+  { input: "keysThenMouse", direction: "up", kind: "tidy" },
+  { input: "mouseThenKeys", direction: "down", kind: "tidy" },
 ];
 
-// Each play mostly waits for the ibex, so three of them go at once.
-for (const batch of [plays.slice(0, 3), plays.slice(3)]) {
+// Each play mostly waits for the ibex, so five of them go at once.
+for (const batch of [plays.slice(0, 5), plays.slice(5)]) {
   await Promise.all(
     batch.map((play) =>
-      withPage({ ...play, isPhone: play.input === "finger" }, (page) => climb(page, play)).catch((error) => {
-        console.error(`By ${play.input}, going ${play.direction}: ${error.message}`);
+      withPage(play, (page) => climb(page, play)).catch((error) => {
+        console.error(`${JSON.stringify(play)}: ${error.message}`);
         process.exitCode = 1;
       }),
     ),

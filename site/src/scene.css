@@ -10,10 +10,8 @@ svg {
 
 .scene :global(.ledge), .goal { cursor: pointer }
 
-/* A finger leaves its hover behind, which would mark the ledge, so this is only for a mouse. */
-@media (hover: hover) {
-  .scene :global(.ledge:hover) { --ledge: #fff }
-}
+.shows-hover :global(.ledge:hover) { --ledge: #fff }
+.shows-focus :global(.ledge:focus-visible) { --cursor: #fff }
 
 .reach { fill: transparent }
 .sign { fill: var(--primary); stroke: #fff; stroke-width: 3 }
