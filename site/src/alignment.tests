@@ -35,3 +35,27 @@ test "whichever ledge is skipped, that one is blamed" {
 test "the longest route and a hopeless answer are lined up" {
   expect mistakes(align(List.filled(10, Ledge(0)), List.filled(16, Ledge(1)))) == 16
 }
+
+// The textbook distance between two sequences, in which a swap of neighbors is one edit.
+fn fewest_edits(route: [Ledge], answer: [Ledge]) -> Int {
+  if route.is_empty() or answer.is_empty() { return route.size + answer.size }
+  fewest = min(
+    fewest_edits(route[1..], answer[1..]) + if route[0] == answer[0] { 0 } else { 1 },
+    1 + min(fewest_edits(route[1..], answer), fewest_edits(route, answer[1..])),
+  )
+
+  is_swap = route.size >= 2 and answer.size >= 2 and route[0] == answer[1] and route[1] == answer[0]
+  if is_swap { min(fewest, 1 + fewest_edits(route[2..], answer[2..])) } else { fewest }
+}
+
+// The proof takes the meaning of each step from `asked` and `given`, as the code does. This
+// doesn't.
+test "every answer of up to five taps has as many mistakes as the textbook says" {
+  choices: List<Ledge> = [1, 5, 9, 14, 7]
+  route = choices[..4]
+  size = each(0..=5)
+  for number in 0..5.pow(size) {
+    answer = List.filled_by(size, at => choices[number / 5.pow(at) % 5])
+    expect mistakes(align(route, answer)) == fewest_edits(route, answer)
+  }
+}

@@ -6,12 +6,17 @@ pub data Line { from: Point, to: Point }
 
 // The length, rounded down to a whole unit.
 pub fn Line.length(self) -> Int {
+  spec squared = (@to.x - @from.x) * (@to.x - @from.x) + (@to.y - @from.y) * (@to.y - @from.y)
+  claim result >= 0 and result * result <= squared < (result + 1) * (result + 1)
+
   (across, down) = (@to.x - @from.x, @to.y - @from.y)
   (across * across + down * down).isqrt()
 }
 
 // Whether each line passes right through the other. Lines that only share an end don't cross.
 pub fn Line.crosses(self, other: Line) -> Bool {
+  claim if @to == other.from or @from == other.to or self == other { not result }
+
   @separates(other.from, other.to) and other.separates(@from, @to)
 }
 

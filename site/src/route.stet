@@ -32,6 +32,11 @@ pub fn Route.size(self) -> Size { @ledges.size }
 pub fn Route.hop_count(self) -> Size { @ledges.size - 1 }
 
 pub fn Route.hops(self) -> List<Line> {
+  claim result.size == @ledges.size - 1
+  claim every at, hop in result {
+    hop == Line { from: cliff.position(@ledges[at]), to: cliff.position(@ledges[at + 1]) }
+  }
+
   List.filled_by(@hop_count(), at => cliff.line_between(@ledges[at], @ledges[at + 1]))
 }
 
@@ -41,6 +46,43 @@ pub fn Route.distance(self) -> Int { @hops().sum(hop => hop.length()) }
 pub fn Route.crossings(self) -> Int {
   hops = @hops()
   hops.sum(hop => hops.count(other => hop.crosses(other))) / 2
+}
+
+// A route has no crossings exactly when no two of its hops cross.
+pub proof fn crossings_are_noticed(route: Route) {
+  spec hops = route.hops()
+  claim every hop in hops {
+    every other in hops {
+      if hop.crosses(other) { route.crossings() > 0 }
+    }
+  }
+
+  claim if every hop in hops {
+    every other in hops { not hop.crosses(other) }
+  } {
+    route.crossings() == 0
+  }
+
+  counts = hops.map(hop => hops.count(other => hop.crosses(other)))
+  prove route.crossings() == counts.sum() / 2
+
+  // Each of the two hops counts the other, so halving the total can't round a crossing away.
+  prove every i, hop in hops {
+    every j, other in hops {
+      if hop.crosses(other) { counts.sum() >= 2 }
+    }
+  } by {
+    prove other.crosses(hop) and i != j
+    prove counts[i] >= 1 and counts[j] >= 1
+    two_terms(counts, min(i, j), max(i, j))
+  }
+}
+
+proof fn two_terms(counts: [Int], i: Int, j: Int) {
+  require 0 <= i < j < counts.size and counts.all(count => count >= 0)
+  claim counts.sum() >= counts[i] + counts[j]
+
+  prove counts.sum() == counts[..j].sum() + counts[j..].sum()
 }
 
 pub fn Route.long_leaps(self) -> Int { @hops().count(hop => hop.length() >= long_leap) }

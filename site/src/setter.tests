@@ -35,3 +35,43 @@ test "no hop brushes past another ledge of its route" (seed: u32) {
     expect not route.ledges.any(ledge => hop.passes_within(28, cliff.position(ledge)))
   }
 }
+
+data Measures { distance: F64 = 0.0, crossings: Int = 0, leaps: Int = 0, dips: Int = 0 }
+
+// Measures a route from its ledges' positions alone, with none of the code that matched it.
+fn measure(route: Route) -> Measures {
+  stops = route.ledges.map(it => (F64(cliff.position(it).x), F64(cliff.position(it).y)))
+  var found = Measures {}
+  for at in 1..stops.size {
+    ((x, y), (next_x, next_y)) = (stops[at - 1], stops[at])
+    (across, down) = (next_x - x, next_y - y)
+    found.distance += across.hypot(down)
+    if across.hypot(down) / 50.0 >= 7.0 { found.leaps += 1 }
+    if route.ledges[at] / 4 < route.ledges[at - 1] / 4 { found.dips += 1 }
+
+    // This solves for where the hop meets each earlier one, apart from the one that it starts from.
+    for earlier in 1..at - 1 {
+      ((from_x, from_y), (to_x, to_y)) = (stops[earlier - 1], stops[earlier])
+      determinant = across * (to_y - from_y) - down * (to_x - from_x)
+      along_this = ((from_x - x) * (to_y - from_y) - (from_y - y) * (to_x - from_x)) / determinant
+      along_that = ((from_x - x) * down - (from_y - y) * across) / determinant
+      if 0.0 < along_this < 1.0 and 0.0 < along_that < 1.0 { found.crossings += 1 }
+    }
+  }
+
+  found
+}
+
+test "the measures that routes are matched by are the true ones" (seed: u32) {
+  var rng = random.new(seed)
+  routes = set_trio(Length(each(trio.shortest..=trio.longest)), edit rng)
+  for kind in Kind.all {
+    route = routes.route(kind)
+    found = measure(route)
+    expect (route.crossings(), route.long_leaps(), route.dips())
+      == (found.crossings, found.leaps, found.dips)
+
+    // Each hop is rounded down to a whole unit.
+    expect 0.0 <= found.distance - F64(route.distance()) < F64(route.hop_count())
+  }
+}
