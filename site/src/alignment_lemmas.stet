@@ -82,8 +82,8 @@ pub proof fn one_skipped(steps: [Step], route: [Ledge], answer: [Ledge], at: Int
   require is_best(steps, route, answer) and 0 <= at < route.size
   claim if answer == route[..at] + route[at + 1..] { cost(steps) <= 1 }
 
-  all_kept(route[..at])
-  all_kept(route[at + 1..])
+  all_kept(route[..at])      // The ledges before the skip cost nothing,
+  all_kept(route[at + 1..])  // and nor do those after it.
   witness = kept_steps(route[..at]) + [Step.skipped(route[at])] + kept_steps(route[at + 1..])
 
   // It's a fair explanation of the answer, so `is_best` applies to it.

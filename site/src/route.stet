@@ -81,8 +81,6 @@ pub proof fn crossings_are_noticed(route: Route) {
 proof fn two_terms(counts: [Int], i: Int, j: Int) {
   require 0 <= i < j < counts.size and counts.all(count => count >= 0)
   claim counts.sum() >= counts[i] + counts[j]
-
-  prove counts.sum() == counts[..j].sum() + counts[j..].sum()
 }
 
 pub fn Route.long_leaps(self) -> Int { @hops().count(hop => hop.length() >= long_leap) }
