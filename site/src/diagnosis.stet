@@ -100,6 +100,11 @@ fn contrast(rounds: [Round], kind: Kind) -> Contrast {
     Pair { twin: (try round.climb(kind)).mistakes(), tidy: (try round.climb(:tidy)).mistakes() }
   })
 
+  // Each pair has a round to answer for it.
+  prove every pair in pairs {
+    pair.twin <= pair.tidy or any round in rounds { went_worse(round, kind) }
+  }
+
   Contrast { pairs }
 }
 

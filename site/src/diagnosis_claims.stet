@@ -82,7 +82,15 @@ pub proof fn praises_only_clean_outings(rounds: [Round]) {
   }
 
   prove rounds.is_empty() == (found.crossings.pairs.is_empty() and found.leaps.pairs.is_empty())
-  prove if rounds.all(is_faultless) { found.length.longer.falls == 0 }
+
+  // With no fall from a tidy route, length can't take the verdict.
+  prove every round in rounds {
+    if is_faultless(round) { round.is_clean(:tidy) }
+  }
+
+  prove if rounds.all(is_faultless) { found.length.longer.falls == 0 } by {
+    no_falls(found.length, rounds)
+  }
 }
 
 spec fn is_faultless(round: Round) -> Bool {
@@ -97,4 +105,10 @@ proof fn faultless_by_pairs(round: Round) {
   require round.is_complete()
   claim has_both(round, :tangled)
   claim is_faultless(round) == (are_both_clean(round, :tangled) and are_both_clean(round, :leaping))
+}
+
+proof fn no_falls(found: Reach, rounds: [Round]) {
+  require is_split_by_length(found, rounds)
+  require every round in rounds { round.is_clean(:tidy) }
+  claim found.longer.falls == 0
 }
