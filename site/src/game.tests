@@ -64,6 +64,20 @@ test "ending early scores only whole rounds" {
   expect tab.texts(css(".spans dd")) == ["4", "4", "4", "–", "–"]
 }
 
+test "a climber who falls and then gives up isn't told that she never fell" {
+  set_time_limit(2m)
+  tab = open_tab("/")
+  for skipped in [0, 0, 0, 1, 1] {
+    press_on(tab)
+    answer(tab, watch(tab)[skipped..])
+  }
+
+  tab.click("End outing")
+  tab.click("End it")
+
+  expect tab.texts(css(".headline h2")) == ["It's too close to call"]
+}
+
 test "ending before a round is finished goes back to the start" {
   tab = open_tab("/")
   press_on(tab)
