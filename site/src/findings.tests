@@ -3,7 +3,7 @@ import test_tabs { BrowserTab, css }
 import ./climb { Direction }
 import ./history { entry_with, open_logbook }
 import ./logbook { Entry }
-import ./outing { play }
+import ./outing { Outing, play }
 
 with test_tabs
 
@@ -42,6 +42,33 @@ test "each verdict is put in its own words, over the signs that it rests on" {
 
   expect headline(tab) == title and tab.has_text(css(".headline p"), reason)
   expect tab.texts(css(".badge")).join(", ") == signs.join(", ")
+}
+
+// She gives up after so many routes, and falls from just one of them, if she gets that far.
+fn given_up(routes: Int, fall_at: Int) -> Entry {
+  var rng = random.new(1)
+  var outing = Outing(edit rng)
+  for at in 0..routes {
+    wanted = outing.underway?.next_climb()?.wanted() else panic("one fall doesn't end an outing")
+    outing.record(wanted[if at == fall_at { 1 } else { 0 }..].list(), edit rng)
+  }
+
+  outing.stop_early()
+  Entry { ended: Clock.now(), outing }
+}
+
+test "wherever she gives up, she's told that nothing made her fall only if nothing did" {
+  routes = each(3..=6)
+  fall_at = each(0..=routes)
+  is_praise_due = fall_at == routes
+  tab = open_logbook([given_up(routes, fall_at)])
+  expect (headline(tab) == "Nothing made you fall") == is_praise_due
+
+  tab.click(css("tbody button"))
+  expect (headline(tab) == "Nothing made you fall") == is_praise_due
+
+  tab.click("Copy as text")
+  expect (tab.copied() else "").contains("Nothing made you fall") == is_praise_due
 }
 
 // How many ledges an erratic climber leaves off this route, which is how many mistakes she makes.

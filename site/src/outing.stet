@@ -59,7 +59,15 @@ pub fn Outing.record(edit self, take taps: Taps, edit rng: Rng) {
 pub fn Outing.stop_early(edit self) {
   claim @is_over() and @rounds == old @rounds
 
+  // Giving up doesn't undo a fall.
+  claim @has_fallen() == old @has_fallen()
+
   @underway = none
+}
+
+// Whether she has fallen from any route, even in a round that isn't scored.
+pub fn Outing.has_fallen(self) -> Bool {
+  @rounds.any(round => round.has_fall()) or @underway?.has_fall() == true
 }
 
 fn next_round(rounds: [Round], edit rng: Rng) -> Round? { Round(try next_stage(rounds), edit rng) }

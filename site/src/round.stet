@@ -105,3 +105,9 @@ pub fn Round.has_clean_climb(self) -> Bool {
 
   Kind.all.any(kind => @is_clean(kind))
 }
+
+pub fn Round.has_fall(self) -> Bool {
+  claim result == any kind: Kind { @climb(kind) is some(climb) and climb.taps != climb.wanted() }
+
+  Kind.all.any(kind => @climb(kind) is not none and not @is_clean(kind))
+}
