@@ -9,7 +9,7 @@ import ./spans { Spans, span_text }
 import ./trio { longest }
 
 pub view Card(outing: Outing) {
-  live found = diagnosis.diagnose(outing.rounds)
+  live found = diagnosis.diagnose([outing])
 
   <Headline found={@found}/>
   <section>
@@ -54,7 +54,7 @@ view RoundRoutes(round: Round) {
 
 // The card in a few lines, to send to a friend.
 pub fn as_text(outing: Outing) -> Text {
-  var lines = ["Follow the Ibex: {diagnosis.diagnose(outing.rounds).verdict().headline}."].list()
+  var lines = ["Follow the Ibex: {diagnosis.diagnose([outing]).verdict().headline}."].list()
   for direction in Direction.all {
     if not outing.has_tried(direction) { continue }
     each_span = kinds_for(direction).map(kind => "{kind.name} {span_text(outing, kind, direction)}")

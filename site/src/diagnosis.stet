@@ -1,7 +1,6 @@
 // Works out whether length, crossings or long leaps make her fall.
-import ./diagnosis_claims {
-  are_both_clean, are_twins, has_both, is_split_by_length, is_tally_of, went_worse,
-}
+import ./diagnosis_claims { are_twins, is_split_by_length, is_tally_of, scored_rounds, went_worse }
+import ./outing { Outing }
 import ./round { Round }
 import ./trio { Kind, shortest }
 
@@ -71,17 +70,19 @@ pub fn Reach.sign(self) -> Evidence? {
   if @longer.climbs > 0 { @evidence() } else { none }
 }
 
-pub data Diagnosis { length: Reach, crossings: Contrast, leaps: Contrast }
+pub data Diagnosis { length: Reach, crossings: Contrast, leaps: Contrast, is_flawless: Bool }
 
-pub fn diagnose(rounds: [Round]) -> Diagnosis {
-  claim are_twins(result.crossings.pairs, rounds, :tangled)
-  claim are_twins(result.leaps.pairs, rounds, :leaping)
-  claim is_split_by_length(result.length, rounds)
+pub fn diagnose(outings: [Outing]) -> Diagnosis {
+  claim are_twins(result.crossings.pairs, scored_rounds(outings), :tangled)
+  claim are_twins(result.leaps.pairs, scored_rounds(outings), :leaping)
+  claim is_split_by_length(result.length, scored_rounds(outings))
 
+  rounds = outings.flat_map(outing => outing.rounds)
   Diagnosis {
     length: reach(rounds),
     crossings: contrast(rounds, :tangled),
     leaps: contrast(rounds, :leaping),
+    is_flawless: not rounds.is_empty() and not outings.any(outing => outing.has_fallen()),
   }
 }
 
@@ -91,10 +92,6 @@ fn contrast(rounds: [Round], kind: Kind) -> Contrast {
   claim if result.times_worse() > 0 {
     any round in rounds { went_worse(round, kind) }
   }
-
-  claim result.pairs.is_empty() == rounds.all(round => not has_both(round, kind))
-  claim result.pairs.all(pair => pair == Pair { tidy: 0, twin: 0 })
-    == rounds.all(round => are_both_clean(round, kind))
 
   pairs = rounds.filter_map(round => {
     Pair { twin: (try round.climb(kind)).mistakes(), tidy: (try round.climb(:tidy)).mistakes() }
@@ -159,14 +156,9 @@ pub fn Diagnosis.verdict(self) -> Verdict {
     (true, false) => :crossings
     (false, true) => :leaps
     _ if @length.evidence() != :absent => :length
-    _ if @is_flawless() => :nothing
+    _ if @is_flawless => :nothing
     _ => :undecided
   }
-}
-
-fn Diagnosis.is_flawless(self) -> Bool {
-  pairs = @crossings.pairs + @leaps.pairs
-  not pairs.is_empty() and pairs.all(pair => pair == Pair { tidy: 0, twin: 0 })
 }
 
 // Whether the verdict rests on no more than a hint.

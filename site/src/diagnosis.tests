@@ -12,7 +12,7 @@ fn diagnose_limits(tidy: Int, tangled: Int, leaping: Int) -> Diagnosis {
     if stage.length > limit { 1 } else { 0 }
   })
 
-  diagnose(outing.rounds)
+  diagnose([outing])
 }
 
 test "each weakness gets its own verdict" {

@@ -1,8 +1,13 @@
 // What the diagnosis has to mean, in terms of her climbs. Nothing here runs.
 import ./alignment
 import ./diagnosis { Pair, Reach, Tally, diagnose }
-import ./round { Round, kinds_for }
+import ./outing { Outing }
+import ./round { Round }
 import ./trio { Kind, shortest }
+
+pub spec fn scored_rounds(outings: [Outing]) -> List<Round> {
+  outings.flat_map(outing => outing.rounds)
+}
 
 // The mistakes in the best alignment of her answer with this route of the round.
 spec fn mistakes_on(round: Round, kind: Kind) -> Int? {
@@ -13,7 +18,7 @@ spec fn mistakes_on(round: Round, kind: Kind) -> Int? {
   alignment.cost(climb.steps())
 }
 
-pub spec fn has_both(round: Round, kind: Kind) -> Bool {
+spec fn has_both(round: Round, kind: Kind) -> Bool {
   round.climb(:tidy) is not none and round.climb(kind) is not none
 }
 
@@ -38,8 +43,9 @@ pub spec fn is_split_by_length(found: Reach, rounds: [Round]) -> Bool {
 }
 
 // Whatever its thresholds are, the verdict never blames a shape that gave her no extra trouble.
-pub proof fn blames_only_shapes_that_went_worse(rounds: [Round]) {
-  spec found = diagnose(rounds)
+pub proof fn blames_only_shapes_that_went_worse(outings: [Outing]) {
+  spec rounds = scored_rounds(outings)
+  spec found = diagnose(outings)
   claim if found.verdict() is :crossings | :crossings_and_leaps {
     any round in rounds { went_worse(round, :tangled) }
   }
@@ -50,12 +56,15 @@ pub proof fn blames_only_shapes_that_went_worse(rounds: [Round]) {
 }
 
 pub spec fn went_worse(round: Round, kind: Kind) -> Bool {
+  claim if result { round.has_fall() }
+
   mistakes_on(round, kind) is some(twin) and mistakes_on(round, :tidy) is some(tidy) and twin > tidy
 }
 
 // Nor does it blame length unless she fell from a tidy route that's longer than the shortest.
-pub proof fn blames_length_only_after_a_fall(rounds: [Round]) {
-  spec found = diagnose(rounds)
+pub proof fn blames_length_only_after_a_fall(outings: [Outing]) {
+  spec rounds = scored_rounds(outings)
+  spec found = diagnose(outings)
   claim if found.verdict() == :length or found.blames_length_too() {
     any round in rounds {
       round.routes.length() > shortest and not round.is_clean(:tidy)
@@ -66,49 +75,18 @@ pub proof fn blames_length_only_after_a_fall(rounds: [Round]) {
   prove if found.length.sign() is some(:hint | :clear) { found.length.longer.falls > 0 }
 }
 
-// She's told that nothing made her fall exactly when she climbed, and never fell.
-pub proof fn praises_only_clean_outings(rounds: [Round]) {
-  require every round in rounds { round.is_complete() }
+// She's told that nothing made her fall exactly when she finished a round, and never fell, even in
+// a round that she gave up.
+pub proof fn praises_only_clean_outings(outings: [Outing]) {
+  spec rounds = scored_rounds(outings)
+  claim (diagnose(outings).verdict() == :nothing)
+    == (not rounds.is_empty() and outings.all(outing => not outing.has_fallen()))
 
-  spec found = diagnose(rounds)
-  claim (found.verdict() == :nothing) == (not rounds.is_empty() and rounds.all(is_faultless))
-
-  prove every round in rounds {
-    has_both(round, :tangled)
-      and is_faultless(round)
-        == (are_both_clean(round, :tangled) and are_both_clean(round, :leaping))
-  } by {
-    faultless_by_pairs(round)
+  // With no fall, nothing else can take the verdict.
+  if outings.all(outing => not outing.has_fallen()) {
+    prove every round in rounds { round.is_complete() and not round.has_fall() }
+    prove every round in rounds { round.is_clean(:tidy) }
+    blames_only_shapes_that_went_worse(outings)
+    blames_length_only_after_a_fall(outings)
   }
-
-  prove rounds.is_empty() == (found.crossings.pairs.is_empty() and found.leaps.pairs.is_empty())
-
-  // With no fall from a tidy route, length can't take the verdict.
-  prove every round in rounds {
-    if is_faultless(round) { round.is_clean(:tidy) }
-  }
-
-  prove if rounds.all(is_faultless) { found.length.longer.falls == 0 } by {
-    no_falls(found.length, rounds)
-  }
-}
-
-spec fn is_faultless(round: Round) -> Bool {
-  every kind in kinds_for(round.direction) { round.is_clean(kind) }
-}
-
-pub spec fn are_both_clean(round: Round, kind: Kind) -> Bool {
-  if has_both(round, kind) { round.is_clean(:tidy) and round.is_clean(kind) } else { true }
-}
-
-proof fn faultless_by_pairs(round: Round) {
-  require round.is_complete()
-  claim has_both(round, :tangled)
-  claim is_faultless(round) == (are_both_clean(round, :tangled) and are_both_clean(round, :leaping))
-}
-
-proof fn no_falls(found: Reach, rounds: [Round]) {
-  require is_split_by_length(found, rounds)
-  require every round in rounds { round.is_clean(:tidy) }
-  claim found.longer.falls == 0
 }

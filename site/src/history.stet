@@ -52,7 +52,7 @@ fn span_in(outing: Outing, column: SpanColumn) -> Int {
 
 pub view History(entries: List<Entry>, on.open: Entry) {
   live recent = entries.last_items(outings_pooled).list()
-  live found = diagnosis.diagnose(@recent.flat_map(entry => entry.outing.rounds))
+  live found = diagnosis.diagnose(@recent.map(entry => entry.outing))
 
   if entries.is_empty() {
     <p class="empty">"Finish an outing, and its route card will be kept here."</p>

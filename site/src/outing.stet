@@ -7,7 +7,11 @@ import ./round { Round, Stage, has_gained }
 import ./trio { Kind, Length, longest, shortest }
 
 // Only whole rounds are scored, so every route that counts has its twin counted too.
-pub type Outing { pub readonly rounds: List<Round> = [], pub readonly underway: Round? }
+pub type Outing {
+  pub readonly rounds: List<Round> = [],
+  pub readonly underway: Round?,
+  has_fall_in_dropped_round: Bool = false,
+}
   claim every round in @rounds { round.is_complete() }
   claim if @underway is some(round) {
     not round.is_complete() and round.stage() == next_stage(@rounds)
@@ -17,6 +21,7 @@ pub Outing is Json
 
 pub fn Outing.new(edit rng: Rng) -> Outing {
   claim result.rounds.is_empty() and result.underway is some(round) and round.answers.is_empty()
+  claim not result.has_fallen()
 
   Outing { underway: next_round([], edit rng) }
 }
@@ -43,6 +48,11 @@ pub fn Outing.record(edit self, take taps: Taps, edit rng: Rng) {
     identical(self, old self)
   }
 
+  // A wrong answer is a fall, and nothing else is.
+  claim if old @underway is some(earlier) and earlier.next_climb() is some(shown) {
+    @has_fallen() == (old @has_fallen() or taps != shown.wanted())
+  }
+
   // A new round starts with no answers.
   claim if @rounds.size > old @rounds.size and @underway is some(next) { next.answers.is_empty() }
 
@@ -62,12 +72,15 @@ pub fn Outing.stop_early(edit self) {
   // Giving up doesn't undo a fall.
   claim @has_fallen() == old @has_fallen()
 
+  if @underway is some(round) and round.has_fall() { @has_fall_in_dropped_round = true }
   @underway = none
 }
 
 // Whether she has fallen from any route, even in a round that isn't scored.
 pub fn Outing.has_fallen(self) -> Bool {
-  @rounds.any(round => round.has_fall()) or @underway?.has_fall() == true
+  @rounds.any(round => round.has_fall())
+    or (@underway is some(current) and current.has_fall())
+    or @has_fall_in_dropped_round
 }
 
 fn next_round(rounds: [Round], edit rng: Rng) -> Round? { Round(try next_stage(rounds), edit rng) }
