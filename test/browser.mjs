@@ -136,6 +136,22 @@ class Page {
     await this.send("Input.dispatchKeyEvent", { type: "keyDown", key, text: key === "Enter" ? "\r" : undefined });
     await this.send("Input.dispatchKeyEvent", { type: "keyUp", key });
   }
+
+  async waitUntil(condition) {
+    const deadline = Date.now() + patienceMs;
+    while (!(await this.run(condition))) {
+      if (Date.now() > deadline) throw new Error(`gave up waiting for ${condition}`);
+      await sleep(20);
+    }
+  }
+
+  async visitAnotherTab() {
+    const { targetId } = await this.send("Target.createTarget", { url: "about:blank" });
+    await this.waitUntil(() => document.hidden);
+    await this.send("Page.bringToFront");
+    await this.send("Target.closeTarget", { targetId });
+    await this.waitUntil(() => !document.hidden && document.hasFocus());
+  }
 }
 
 // Calls `use` with a page on whose first screen a route of this kind is due, and gives its result.

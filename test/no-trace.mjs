@@ -138,6 +138,10 @@ async function climb(page, { input, kind, direction }) {
   await player.stepBack();
   await waitForTaps(taps.length);
   await expectLook(page, player.betweenTaps, "after she has stepped back");
+  if (input === "mouseAndKeys") {
+    await page.visitAnotherTab();
+    await expectLook(page, player.betweenTaps, "when she's back from another tab");
+  }
 
   await player.finish();
   await page.waitForHeading(direction === "up" ? "A clean climb" : "1 mistake");
