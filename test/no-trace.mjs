@@ -39,6 +39,20 @@ async function expectLook(page, expected, when) {
   assert.deepEqual(await page.run(() => window.animated), [], `the cliff was animated ${when}`);
 }
 
+// The browser remembers where she last clicked or touched, and any of these may bring that to light.
+const distractions = {
+  "presses a key that does nothing": (page) => page.press("x"),
+  "visits another tab": (page) => page.visitAnotherTab(),
+};
+
+async function expectLastingLook(page, expected, when) {
+  await expectLook(page, expected, when);
+  for (const [what, distract] of Object.entries(distractions)) {
+    await distract(page);
+    await expectLook(page, expected, `if she ${what} ${when}`);
+  }
+}
+
 async function steer(page, from, to) {
   const up = Math.floor(to / 4) - Math.floor(from / 4);
   const right = (to % 4) - (from % 4);
@@ -84,6 +98,16 @@ const inputs = {
     await page.click("#ledge-5 .reach");
     await page.click(".guide footer button + button");
     return inputs.keyboard(page, untouched, direction);
+  },
+
+  // Tab brings it back too.
+  async mouseThenTab(page, untouched) {
+    await page.click("#ledge-1 .reach");
+    await page.hover("h1");
+    await page.press("Backspace");
+    await page.press("Tab");
+    assert.ok((await look(page)).pixels !== untouched.pixels, "Tab should show the cursor");
+    return inputs.mouse(page, untouched);
   },
 
   async finger(page, untouched) {
@@ -135,13 +159,10 @@ async function climb(page, { input, kind, direction }) {
     await expectLook(page, player.betweenTaps, `after a tap on ledge ${ledge}`);
   }
 
+  await expectLastingLook(page, player.betweenTaps, "after her last tap");
   await player.stepBack();
   await waitForTaps(taps.length);
-  await expectLook(page, player.betweenTaps, "after she has stepped back");
-  if (input === "mouseAndKeys") {
-    await page.visitAnotherTab();
-    await expectLook(page, player.betweenTaps, "when she's back from another tab");
-  }
+  await expectLastingLook(page, player.betweenTaps, "after she has stepped back");
 
   await player.finish();
   await page.waitForHeading(direction === "up" ? "A clean climb" : "1 mistake");
@@ -164,9 +185,10 @@ const plays = [
   { input: "mouseAndKeys", direction: "up", kind: "leaping" },
   { input: "keysThenMouse", direction: "up", kind: "tidy" },
   { input: "mouseThenKeys", direction: "down", kind: "tidy" },
+  { input: "mouseThenTab", direction: "up", kind: "tangled" },
 ];
 
-// Each play mostly waits for the ibex, so five of them go at once.
+// Each play mostly waits for the ibex, so half of them go at once.
 for (const batch of [plays.slice(0, 5), plays.slice(5)]) {
   await Promise.all(
     batch.map((play) =>
