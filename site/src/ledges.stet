@@ -16,7 +16,17 @@ pub fn is_press(event: KeyEvent) -> Bool {
   not event.repeat
 }
 
-pub fn focus(ledge: Ledge) { Window.focus("ledge-{ledge}") }
+// A click leaves the focus on a ledge that she has visited, so it's hidden until she steers it.
+pub var shows_cursor = true
+
+pub fn show_cursor() { @shows_cursor = true }
+
+pub fn hide_cursor() { @shows_cursor = false }
+
+pub fn focus(ledge: Ledge) {
+  show_cursor()
+  Window.focus("ledge-{ledge}")
+}
 
 // The arrow keys move the focus along a tier, or to the next one.
 fn steer(event: KeyEvent, from: Ledge) {

@@ -11,7 +11,7 @@ svg {
 .scene :global(.ledge), .goal { cursor: pointer }
 
 .shows-hover :global(.ledge:hover) { --ledge: #fff }
-.shows-focus :global(.ledge:focus-visible) { --cursor: #fff }
+.shows-cursor :global(.ledge:focus-visible) { --cursor: #fff }
 
 .reach { fill: transparent }
 .sign { fill: var(--primary); stroke: #fff; stroke-width: 3 }

@@ -26,21 +26,18 @@ fn trail_of(climb: Climb) -> List<Point> {
 }
 
 pub view Scene() {
-  // A finger leaves its hover behind, and a click leaves the focus behind. Showing either would
-  // mark a ledge that she has visited.
+  // A finger leaves its hover behind, and showing that would mark a ledge that she has visited.
   var shows_hover = false
-  var shows_focus = true
 
   // Out of her turn, the ledges can't be clicked, hovered over or focused.
   <div
     class="scene"
     role="presentation"
     class.shows-hover={@shows_hover}
-    class.shows-focus={@shows_focus}
+    class.shows-cursor={ledges.shows_cursor}
     inert={game.phase != :climbing}
     on.pointerover={@shows_hover = not (event.touch or event.pen)}
-    on.focusin={@shows_focus = true}
-    on.click={@shows_focus = false}
+    on.click={ledges.hide_cursor()}
   >
     <svg
       role="group"
