@@ -1,8 +1,8 @@
 import json
 import random
-import test_tabs { BrowserTab, open_tab, wait }
+import test_tabs { BrowserTab, css, open_tab, wait }
 import ./outing { Outing }
-import ./player { heading, is_standing_at, press_on }
+import ./player { heading, is_standing_at, press_on, watch }
 
 with test_tabs
 
@@ -58,4 +58,17 @@ test "a route that's shown again is the same one, at the same pace" {
   tab.click("Watch from the start")
 
   expect_even_stroll(tab, route)
+}
+
+test "on the summit, the ibex faces the same way whichever side it came from" {
+  tab = open_tab("/")
+  var last_ledges = Set<Int>()
+  for seed in 0..12 {
+    var rng = random.new(seed)
+    _ = resume(tab, Outing(edit rng))
+    last_ledges.add(watch(tab)[3])
+    expect tab.count(css("#ibex .facing-left")) == 0
+  }
+
+  expect last_ledges.size == cliff.ledges_per_tier
 }
