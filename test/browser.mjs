@@ -11,8 +11,8 @@ import { setTimeout as sleep } from "node:timers/promises";
 const patienceMs = 60_000;
 const contentTypes = { ".html": "text/html", ".js": "text/javascript", ".svg": "image/svg+xml" };
 
-// A fair trio, as in trio.tests.
-export const routes = { tidy: [3, 11, 6, 14], tangled: [2, 11, 7, 14], leaping: [1, 13, 3, 14] };
+// A fair trio. The first two start and end on opposite sides, so that a hint of either would show.
+export const routes = { tidy: [2, 11, 6, 14], tangled: [1, 10, 6, 13], leaping: [1, 13, 3, 14] };
 
 // A saved outing in which this route is due. To be going down, she has fallen from a whole round.
 function outingAt(kind, direction) {
