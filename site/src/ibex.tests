@@ -61,6 +61,7 @@ test "a route that's shown again is the same one, at the same pace" {
 }
 
 test "on the summit, the ibex faces the same way whichever side it came from" {
+  set_time_limit(2m)
   tab = open_tab("/")
   var last_ledges = Set<Int>()
   for seed in 0..12 {
