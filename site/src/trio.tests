@@ -17,6 +17,11 @@ test "a tidy route is refused if it covers too little or too much ground" {
   expect trio_over([3, 10, 4, 12], [2, 11, 7, 14], [1, 13, 3, 14]) is none
 }
 
+// From ledge to ledge these are 755 and 766 units, but the ibex travels 1,032 and 1,316.
+test "twins are refused if only one of them goes out to the corners and back" {
+  expect trio_over([2, 10, 6, 14], [3, 10, 6, 15], [1, 13, 3, 14]) is none
+}
+
 test "routes are refused in the wrong roles, or with different numbers of hops" {
   expect trio_over([2, 11, 7, 14], [3, 11, 6, 14], [1, 13, 3, 14]) is none
   expect trio_over([3, 11, 6, 14], [2, 11, 7, 14], [3, 11, 6, 13]) is none
