@@ -32,6 +32,7 @@ pub Round is Json
 pub fn Round.new(stage: Stage, edit rng: Rng) -> Round {
   claim result.stage() == stage and not result.is_complete()
   claim every kind: Kind { result.climb(kind) is none }
+  claim result.routes.is_even_overall()
 
   var order = kinds_for(stage.direction)
   rng.shuffle(edit order)

@@ -1,5 +1,5 @@
-// A route up the cliff, and the measures by which routes are compared. They cover the hops from
-// the first ledge to the last.
+// A route up the cliff, and the measures by which routes are compared. All but
+// `total_distance` cover the hops from the first ledge to the last.
 import json { Json }
 import ./cliff { Ledge }
 import ./geometry { Line }
@@ -41,6 +41,13 @@ pub fn Route.hops(self) -> List<Line> {
 }
 
 pub fn Route.distance(self) -> Int { @hops().sum(hop => hop.length()) }
+
+// How far the ibex goes, from the meadow to the summit.
+pub fn Route.total_distance(self) -> Int {
+  first_hop = Line { from: cliff.meadow, to: cliff.position(@ledges[0]) }
+  last_hop = Line { from: cliff.position(@ledges[@ledges.size - 1]), to: cliff.summit }
+  first_hop.length() + @distance() + last_hop.length()
+}
 
 // How many pairs of hops cross.
 pub fn Route.crossings(self) -> Int {

@@ -15,7 +15,7 @@ const appetite_for_leaps = 5.0
 const clearance = 28
 
 pub fn set_trio(length: Length, edit rng: Rng) -> Trio {
-  claim result.length() == length
+  claim result.length() == length and result.is_even_overall()
 
   loop {
     if try_trio(length, edit rng) is some(found) and found.length() == length { return found }
@@ -23,6 +23,8 @@ pub fn set_trio(length: Length, edit rng: Rng) -> Trio {
 }
 
 fn try_trio(length: Length, edit rng: Rng) -> Trio? {
+  claim if result is some(found) { found.is_even_overall() }
+
   tangled = try search(:tangled, length, edit rng, route => trio.is_tangled_enough(route))
   tidy = try search(:tidy, length, edit rng, route => trio.is_tidy_twin(route, tangled))
   leaping = try search(:leaping, length, edit rng, route => trio.is_leaping_twin(route, tidy))

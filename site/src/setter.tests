@@ -75,3 +75,22 @@ test "the measures that routes are matched by are the true ones" (seed: u32) {
     expect 0.0 <= found.distance - F64(route.distance()) < F64(route.hop_count())
   }
 }
+
+// Follows the ibex from the meadow to the summit, with none of the code that matched its route.
+fn distance_traveled(route: Route) -> F64 {
+  stops = [cliff.meadow] + route.ledges.map(it => cliff.position(it)) + [cliff.summit]
+  List
+    .filled_by(stops.size - 1, at => {
+      F64(stops[at + 1].x - stops[at].x).hypot(F64(stops[at + 1].y - stops[at].y))
+    })
+    .sum()
+}
+
+test "the ibex travels about as far on a tangled route as on its twin" (seed: u32) {
+  var rng = random.new(seed)
+  routes = set_trio(Length(each(trio.shortest..=trio.longest)), edit rng)
+  (tidy, tangled) = (distance_traveled(routes.tidy), distance_traveled(routes.tangled))
+
+  // The match is made on hops that are each rounded down to a whole unit.
+  expect max(tidy, tangled) - F64(routes.length() + 1) <= 1.05 * min(tidy, tangled)
+}

@@ -31,10 +31,19 @@ pub type Trio { pub readonly tidy: Route, pub readonly tangled: Route, pub reado
 
 pub Trio is Json
 
+// Whether the tidy and tangled routes are also within 5% from the meadow to the summit. This isn't a
+// claim of the type, which is tested on loading, since logbooks may have trios that don't meet it.
+pub spec fn Trio.is_even_overall(self) -> Bool {
+  100 * @tangled.total_distance() <= 105 * @tidy.total_distance()
+    and 100 * @tidy.total_distance() <= 105 * @tangled.total_distance()
+}
+
 pub fn Trio.of(take tidy: Route, take tangled: Route, take leaping: Route) -> Trio? {
   claim if result is some(trio) {
     trio.tidy == tidy and trio.tangled == tangled and trio.leaping == leaping
   }
+
+  claim if result is some(trio) { trio.is_even_overall() }
 
   is_fair = shortest <= tidy.size() <= longest
     and is_tangled_enough(tangled)
