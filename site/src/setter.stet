@@ -5,7 +5,7 @@ import ./route { Route, long_leap }
 import ./trio { Kind, Length, Trio }
 
 // Some tangled routes have no twins, so after this many walks the search begins again.
-const patience = 150
+const patience = 200
 
 // A leaping walk is this many times likelier to take a long leap than a short hop.
 const appetite_for_leaps = 5.0

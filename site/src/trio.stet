@@ -31,8 +31,8 @@ pub type Trio { pub readonly tidy: Route, pub readonly tangled: Route, pub reado
 
 pub Trio is Json
 
-// Whether the tidy and tangled routes are also within 5% from the meadow to the summit. This isn't a
-// claim of the type, which is tested on loading, since logbooks may have trios that don't meet it.
+// Whether the tidy and tangled routes are also within 5% from the meadow to the summit. The type's
+// claims are tested on loading, so this isn't one: logbooks may have trios that don't meet it.
 pub spec fn Trio.is_even_overall(self) -> Bool {
   100 * @tangled.total_distance() <= 105 * @tidy.total_distance()
     and 100 * @tidy.total_distance() <= 105 * @tangled.total_distance()
@@ -59,10 +59,14 @@ pub fn is_tangled_enough(route: Route) -> Bool {
 }
 
 pub fn is_tidy_twin(route: Route, tangled: Route) -> Bool {
-  (distance, wanted) = (route.distance(), tangled.distance())
   is_untangled_match(route, tangled)
     and route.long_leaps() == 0
-    and 20 * (distance - wanted).abs() <= min(distance, wanted)
+    and are_similar(route.distance(), tangled.distance())
+    and are_similar(route.total_distance(), tangled.total_distance())
+}
+
+fn are_similar(distance: Int, other: Int) -> Bool {
+  20 * (distance - other).abs() <= min(distance, other)
 }
 
 pub fn is_leaping_twin(route: Route, tidy: Route) -> Bool {
