@@ -62,6 +62,9 @@ pub fn Round.record(edit self, take taps: Taps) {
   require not @is_complete()
   claim @stage() == old @stage()
   claim has_gained(self, old self, taps)
+  claim if old @next_climb() is some(shown) {
+    @has_fall() == (old @has_fall() or taps != shown.wanted())
+  }
 
   @answers.push(taps)
 }

@@ -29,7 +29,8 @@ pub view Scene() {
   // A finger leaves its hover behind, and showing that would mark a ledge that she has visited.
   var shows_hover = false
 
-  // After a stroll the ibex always faces one way, or it would show which side its last ledge was on.
+  // After a stroll the ibex always faces one way, or it would show which side its last ledge was
+  // on.
   live is_strolling = game.phase == :watching or game.screen == :welcome
 
   // Out of her turn, the ledges can't be clicked, hovered over or focused.
@@ -51,7 +52,9 @@ pub view Scene() {
       <Scenery/>
       <Ledges on.tap={game.tap(value)}/>
       if game.has_tapped { <Goal/> }
-      <Hopper id="ibex" key={ibex.stroll_number} trail={ibex.trail} is_waiting={not @is_strolling}><Ibex/></Hopper>
+      <Hopper id="ibex" key={ibex.stroll_number} trail={ibex.trail} is_waiting={not @is_strolling}>
+        <Ibex/>
+      </Hopper>
       <Player/>
     </svg>
   </div>
