@@ -12,6 +12,9 @@ import ./sheet { CardSheet, LogbookSheet }
 // The logbook is only ever erased after she has said yes.
 claim before logbook.erase() { dialog.confirm returned true }
 
+// Nor is an outing cut short without a yes.
+claim before outing.Outing.stop_early() { dialog.confirm returned true }
+
 // Only finishing a climb adds an answer to an outing.
 claim never uses outing.Outing.record except [game.finish]
 

@@ -25,7 +25,11 @@ pub fn Contrast.times_better(self) -> Int { @pairs.count(pair => pair.twin < pai
 // is a hint.
 pub fn Contrast.evidence(self) -> Evidence {
   // One bad climb is never enough, and the verdict never contradicts the totals shown beside it.
-  claim if result != :absent { @times_worse() >= 2 and @twin_mistakes() > @tidy_mistakes() }
+  claim if result != :absent {
+    @pairs.count(pair => pair.twin > pair.tidy) >= 2
+      and @pairs.sum(pair => pair.twin) > @pairs.sum(pair => pair.tidy)
+  }
+
   claim if @times_worse() >= 4 and @times_better() == 0 and @twin_mistakes() > @tidy_mistakes() {
     result == :clear
   }
