@@ -44,6 +44,15 @@ test "each verdict is put in its own words, over the signs that it rests on" {
   expect tab.texts(css(".badge")).join(", ") == signs.join(", ")
 }
 
+test "a copy of an unsure card says that it's unsure" {
+  tab = open_logbook([entry_with(1, 7, 6, 7)])
+  tab.click(css("tbody button"))
+  tab.click("Copy as text")
+
+  expect (tab.copied() else "").lines()[0]
+    == "Follow the Ibex: Crossings make you fall. That could still be luck."
+}
+
 // She gives up after so many routes, and falls from just one of them, if she gets that far.
 fn given_up(routes: Int, fall_at: Int) -> Entry {
   var rng = random.new(1)
