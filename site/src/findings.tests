@@ -53,6 +53,18 @@ test "a copy of an unsure card says that it's unsure" {
     == "Follow the Ibex: Crossings make you fall. That could still be luck."
 }
 
+test "a copy of any card has its headline, and is as sure as it is" {
+  set_time_limit(2m)
+  (tidy, tangled, leaping) = (each(4, 7, 11), each(5, 7, 11), each(5, 11))
+  tab = open_logbook([entry_with(1, tidy, tangled, leaping)])
+  tab.click(css("tbody button"))
+  tab.click("Copy as text")
+
+  copied = tab.copied() else ""
+  expect copied.contains(headline(tab))
+  expect copied.contains("luck") == tab.has_text(css(".headline"), "luck")
+}
+
 // She gives up after so many routes, and falls from just one of them, if she gets that far.
 fn given_up(routes: Int, fall_at: Int) -> Entry {
   var rng = random.new(1)
