@@ -54,7 +54,9 @@ view RoundRoutes(round: Round) {
 
 // The card in a few lines, to send to a friend.
 pub fn as_text(outing: Outing) -> Text {
-  var lines = ["Follow the Ibex: {diagnosis.diagnose([outing]).verdict().headline}."].list()
+  found = diagnosis.diagnose([outing])
+  caveat = if found.is_tentative() { " That could still be luck." } else { "" }
+  var lines = ["Follow the Ibex: {found.verdict().headline}.{caveat}"].list()
   for direction in Direction.all {
     if not outing.has_tried(direction) { continue }
     each_span = kinds_for(direction).map(kind => "{kind.name} {span_text(outing, kind, direction)}")
