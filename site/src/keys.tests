@@ -55,3 +55,12 @@ test "a screen reader is told each ledge while the ibex is on it, and no longer"
   wait(4s)
   expect tab.texts(css("#commentary")) == ["Your turn"]
 }
+
+test "Alt+Left doesn't put the cursor on a ledge" {
+  tab = open_tab("/")
+  tab.press("enter")
+  _ = watch(tab)
+  tab.press("alt+left")
+
+  expect tab.count(css(".ledge:focus")) == 0
+}
