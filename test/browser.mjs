@@ -132,9 +132,11 @@ class Page {
     await this.send("Input.dispatchTouchEvent", { type: "touchEnd", touchPoints: [] });
   }
 
-  async press(key) {
-    await this.send("Input.dispatchKeyEvent", { type: "keyDown", key, text: key === "Enter" ? "\r" : undefined });
-    await this.send("Input.dispatchKeyEvent", { type: "keyUp", key });
+  // `modifiers` adds up the keys that are held: 1 for Alt, 2 for Ctrl, 4 for Meta and 8 for Shift.
+  async press(key, modifiers = 0) {
+    const text = key === "Enter" ? "\r" : undefined;
+    await this.send("Input.dispatchKeyEvent", { type: "keyDown", key, modifiers, text });
+    await this.send("Input.dispatchKeyEvent", { type: "keyUp", key, modifiers });
   }
 
   async waitUntil(condition) {
