@@ -14,10 +14,8 @@ pub const commands: List<Command<Shortcut>> = [
 var listener = shortcuts.Listener()
 
 pub fn press(event: KeyEvent) {
-  if game.phase != :climbing { return }
-
-  // With Alt, Ctrl or Meta, Tab goes to another window or tab, and steers nothing.
-  if event.key == "Tab" and not (event.alt or event.ctrl or event.meta) { ledges.show_cursor() }
+  if game.phase != :climbing or ledges.is_for_browser(event) { return }
+  if event.key == "Tab" { ledges.show_cursor() }
 
   // A ledge keeps the arrow keys to itself, so this is only reached while none has the focus.
   if event.key.starts_with("Arrow") {

@@ -16,6 +16,9 @@ pub fn is_press(event: KeyEvent) -> Bool {
   not event.repeat
 }
 
+// With Alt, Ctrl or Meta, an arrow or Tab goes to another page, tab or window, and steers nothing.
+pub fn is_for_browser(event: KeyEvent) -> Bool { event.alt or event.ctrl or event.meta }
+
 // A click leaves the focus on a ledge that she has visited, so it's hidden until she steers it.
 pub var shows_cursor = true
 
@@ -30,6 +33,7 @@ pub fn focus(ledge: Ledge) {
 
 // The arrow keys move the focus along a tier, or to the next one.
 fn steer(event: KeyEvent, from: Ledge) {
+  if is_for_browser(event) { return }
   place = from % cliff.ledges_per_tier
   to = match event.key {
     "ArrowUp" => from + cliff.ledges_per_tier
