@@ -81,3 +81,10 @@ test "stopping early leaves out a round that isn't complete" {
 
   expect outing.is_over() and not outing.has_tried(:up)
 }
+
+test "the way down doesn't repeat the way up" {
+  outing = play((_, _) => 1, seed: each(0..40))
+  (up, down) = (outing.rounds[0].routes, outing.rounds[1].routes)
+
+  expect up.tidy != down.tidy and up.tangled != down.tangled
+}
