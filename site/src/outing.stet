@@ -56,6 +56,11 @@ pub fn Outing.record(edit self, take taps: Taps, edit rng: Rng) {
   // A new round starts with no answers.
   claim if @rounds.size > old @rounds.size and @underway is some(next) { next.answers.is_empty() }
 
+  // And it shares no route with a finished one.
+  claim if @rounds.size > old @rounds.size and @underway is some(next) {
+    every finished in @rounds { next.routes.is_apart_from(finished.routes) }
+  }
+
   var round = @underway else return
   round.record(taps)
   if round.is_complete() {

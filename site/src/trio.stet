@@ -38,6 +38,13 @@ pub spec fn Trio.is_even_overall(self) -> Bool {
     and 100 * @tidy.total_distance() <= 105 * @tangled.total_distance()
 }
 
+// Whether no route of one trio is a route of the other.
+pub spec fn Trio.is_apart_from(self, other: Trio) -> Bool {
+  every kind: Kind {
+    every other_kind: Kind { @route(kind).ledges != other.route(other_kind).ledges }
+  }
+}
+
 pub fn Trio.of(take tidy: Route, take tangled: Route, take leaping: Route) -> Trio? {
   claim if result is some(trio) {
     trio.tidy == tidy and trio.tangled == tangled and trio.leaping == leaping
