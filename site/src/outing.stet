@@ -88,7 +88,9 @@ pub fn Outing.has_fallen(self) -> Bool {
     or @has_fall_in_dropped_round
 }
 
-fn next_round(rounds: [Round], edit rng: Rng) -> Round? { Round(try next_stage(rounds), edit rng) }
+fn next_round(rounds: [Round], edit rng: Rng) -> Round? {
+  Round(try next_stage(rounds), rounds, edit rng)
+}
 
 fn next_stage(rounds: [Round]) -> Stage? {
   claim if rounds.is_empty() { result == Stage { direction: :up, length: shortest } }

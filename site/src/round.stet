@@ -29,14 +29,16 @@ pub type Round {
 
 pub Round is Json
 
-pub fn Round.new(stage: Stage, edit rng: Rng) -> Round {
+pub fn Round.new(stage: Stage, earlier: [Round], edit rng: Rng) -> Round {
   claim result.stage() == stage and not result.is_complete()
   claim every kind: Kind { result.climb(kind) is none }
   claim result.routes.is_even_overall()
+  claim every other in earlier { result.routes.is_apart_from(other.routes) }
 
   var order = kinds_for(stage.direction)
   rng.shuffle(edit order)
-  Round { direction: stage.direction, routes: setter.set_trio(stage.length, edit rng), order }
+  routes = setter.set_trio(stage.length, edit rng, seen: earlier.map(other => other.routes))
+  Round { direction: stage.direction, routes, order }
 }
 
 pub fn Round.stage(self) -> Stage { Stage { direction: @direction, length: @routes.length() } }

@@ -14,11 +14,16 @@ const appetite_for_leaps = 5.0
 // path crossed itself there.
 const clearance = 28
 
-pub fn set_trio(length: Length, edit rng: Rng) -> Trio {
+// It uses none of the routes in `seen`, since a familiar route would make an unfair twin.
+pub fn set_trio(length: Length, edit rng: Rng, seen: [Trio] = []) -> Trio {
   claim result.length() == length and result.is_even_overall()
+  claim every other in seen { result.is_apart_from(other) }
 
   loop {
-    if try_trio(length, edit rng) is some(found) and found.length() == length { return found }
+    found = try_trio(length, edit rng) else continue
+    if found.length() == length and not seen.any(other => found.shares_route(other)) {
+      return found
+    }
   }
 }
 

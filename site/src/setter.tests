@@ -14,6 +14,27 @@ test "routes vary, even at the shortest length" {
   }
 }
 
+// A new round avoids at most two others of its length. Their six routes can't be in all seven of
+// these, so the search always has something to find.
+test "there are seven trios of each length that have no route in common" {
+  length = Length(each(trio.shortest..=trio.longest))
+  var rng = random.new(1)
+  var found = List<Trio>()
+  for _ in 0..7 { found.push(set_trio(length, edit rng, seen: found)) }
+
+  expect Set.of(found.flat_map(it => Kind.all.map(kind => it.route(kind).ledges))).size == 21
+}
+
+test "the shortest routes are soon found, whichever two rounds they have to avoid" (seed: u32) {
+  var rng = random.new(seed)
+  first = set_trio(4, edit rng)
+  seen = [first, set_trio(4, edit rng, seen: [first])]
+
+  expect 100.any_below(_ => {
+    try_trio(4, edit rng) is some(found) and not seen.any(other => found.shares_route(other))
+  })
+}
+
 test "longer tangled routes cross more often" {
   (length, fewest) = each((4, 1), (6, 2), (8, 3), (10, 4))
   var rng = random.new(each(0..5))

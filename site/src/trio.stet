@@ -86,6 +86,13 @@ fn is_untangled_match(route: Route, other: Route) -> Bool {
   route.size() == other.size() and route.dips() == other.dips() and route.crossings() == 0
 }
 
+// A route can only ever be of one kind, so each is compared with its own.
+pub fn Trio.shares_route(self, other: Trio) -> Bool {
+  claim result == not @is_apart_from(other)
+
+  @tidy == other.tidy or @tangled == other.tangled or @leaping == other.leaping
+}
+
 pub fn Trio.length(self) -> Length { @tidy.size() }
 
 pub fn Trio.route(self, kind: Kind) -> Route {
