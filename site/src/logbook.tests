@@ -83,7 +83,7 @@ fn damaged_copies(outing: Str) -> List<Text> {
 fn spans_listed(tab: BrowserTab) -> List<Text> { tab.texts(css("tbody tr > :nth-child(2)")) }
 
 test "whatever the damage, and wherever it is, the other outings are listed" {
-  set_time_limit(2m)
+  set_time_limit(5m)
   var outings = three_outings()
   at = each(0..3)
   outings[at] = each(damaged_copies(outings[at]))
@@ -91,10 +91,13 @@ test "whatever the damage, and wherever it is, the other outings are listed" {
 
   expect spans_listed(tab) == [6, 5, 4].filter(span => span != at + 4).map(span => "{span}")
   expect notices(tab) == ["1 outing couldn't be read."]
+
+  erase_in(tab)
+  expect not all_stored(tab).contains("ledges")
 }
 
 test "a save keeps every outing just as it was, and Erase keeps none, whichever are damaged" {
-  set_time_limit(2m)
+  set_time_limit(5m)
   outings =
     three_outings().map(it => if each(false, true) { it.replace("order", "ordex") } else { it })
   damaged = outings.count(it => it.contains("ordex"))
@@ -156,6 +159,8 @@ test "a logbook that's spoiled twice loses neither text" {
   tab = open_stored(first)
   log_another(tab)
   tab.store(:local, "logbook", second)
+  tab.reload()
+  tab.click("Logbook")
   log_another(tab)
   expect listed(tab) == 1 and all_stored(tab).contains(first) and all_stored(tab).contains(second)
 

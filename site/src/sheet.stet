@@ -36,14 +36,26 @@ fn share(entry: Entry) {
 pub view LogbookSheet() {
   <Paper label="Your logbook">
     <p class="eyebrow">"Your logbook"</p>
+    <Damage/>
     <History entries={logbook.entries} on.open={game.open_card(value)}/>
     <footer>
       <button class="primary" on.click={game.set_out()}>"Back to the cliff"</button>
-      if not logbook.entries.is_empty() {
+      if logbook.has_anything {
         <button class="ghost" on.click={await ask_to_erase()}>"Erase logbook"</button>
       }
     </footer>
   </Paper>
+}
+
+view Damage() {
+  if logbook.has_unreadable_text {
+    part = if logbook.entries.is_empty() { "The logbook" } else { "An older part of the logbook" }
+    <p class="alert warning">"{part} couldn't be read."</p>
+  }
+
+  if logbook.damaged_count > 0 {
+    <p class="alert warning">"{logbook.damaged_count.with_noun("outing")} couldn't be read."</p>
+  }
 }
 
 fn ask_to_erase() {
