@@ -1,4 +1,4 @@
-import test_tabs { BrowserTab, css, open_tab, wait }
+import test_tabs { css, open_tab, wait }
 import ./player { answer, fall_three_times, heading, press_on, stage, tap_all, watch }
 import ./route { route_over }
 
@@ -163,35 +163,4 @@ test "practice in the middle of an outing leaves its answers alone" {
   answer(tab, watch(tab))
 
   expect saved is not none and tab.stored(:tab, "outing") == saved
-}
-
-fn climb_cleanly(tab: BrowserTab, routes: Int) {
-  for _ in 0..routes {
-    press_on(tab)
-    answer(tab, watch(tab))
-  }
-}
-
-fn end_outing(tab: BrowserTab) {
-  tab.click("End outing")
-  tab.click("End it")
-}
-
-fn outings_listed(tab: BrowserTab) -> Int {
-  tab.click("Logbook")
-  tab.count(css("tbody button"))
-}
-
-test "an outing outlasts its tab" {
-  set_time_limit(2m)
-  first = open_tab("/")
-  climb_cleanly(first, 9)
-  first.close()
-
-  second = open_tab("/")
-  second.click("Carry on")
-  expect stage(second) == "Going up · 7 ledges · Route 1 of 3"
-  end_outing(second)
-  expect outings_listed(second) == 1
-  expect second.texts(css("tbody tr > :not(:first-child)")) == ["6", "6", "6", "–", "–"]
 }

@@ -54,6 +54,23 @@ pub fn fall_three_times(tab: BrowserTab) {
   }
 }
 
+pub fn climb_cleanly(tab: BrowserTab, routes: Int) {
+  for _ in 0..routes {
+    press_on(tab)
+    answer(tab, watch(tab))
+  }
+}
+
+pub fn end_outing(tab: BrowserTab) {
+  tab.click("End outing")
+  tab.click("End it")
+}
+
+pub fn outings_listed(tab: BrowserTab) -> Int {
+  tab.click("Logbook")
+  tab.count(css("tbody button"))
+}
+
 // Plays from the first screen to the route card. She leaves off the first ledge of any route that's
 // longer than her limit, which may depend on the route and on whether she's going down.
 pub fn play_outing(tab: BrowserTab, limit: fn(Route, Bool) -> Int) {
