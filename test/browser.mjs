@@ -176,7 +176,7 @@ export async function withPage({ kind, direction, isPhone = false }, use) {
     const saved = JSON.stringify({ outing: outingAt(kind, direction) });
     await page.send("Page.enable");
     await page.send("Page.addScriptToEvaluateOnNewDocument", {
-      source: `sessionStorage.setItem("outing", ${JSON.stringify(saved)})`,
+      source: `localStorage.setItem("outing", ${JSON.stringify(saved)})`,
     });
 
     await page.send("Page.navigate", { url: `http://127.0.0.1:${server.address().port}/` });

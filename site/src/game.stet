@@ -1,5 +1,4 @@
 // What's happening on the page, and every way in which that can change.
-import json { Json }
 import random { Rng }
 import storage
 import widgets/dialog
@@ -7,7 +6,7 @@ import ./climb { Climb, Direction, Taps }
 import ./cliff { Ledge }
 import ./ibex
 import ./logbook { Entry }
-import ./outing { Outing }
+import ./progress { Bookmark, Overtaken, Progress }
 import ./round { Round }
 import ./setter
 import ./sound
@@ -18,22 +17,32 @@ const time_to_finish = 1100ms
 
 pub type Phase = watching | interrupted | climbing | finishing | reviewing
 
-// A practice climb has no kind, and isn't scored.
-pub data Attempt { climb: Climb, kind: Kind?, title: Text, phase: Phase = :watching }
+// A practice climb has no kind or bookmark, and isn't scored.
+pub data Attempt {
+  climb: Climb,
+  kind: Kind?,
+  bookmark: Bookmark?,
+  title: Text,
+  phase: Phase = :watching,
+}
 
-pub type Screen = welcome | turnaround | attempt(Attempt) | card(Entry) | logbook
+pub type Screen =
+  | welcome
+  | turnaround
+  | attempt(Attempt)
+  | overtaken(Direction)
+  | card(Entry)
+  | logbook
 
-// Each tab has its own outing, which outlasts a reload.
-data Progress { outing: Outing? = none }
-Progress is Json
-
-live progress = storage.slot("outing", Progress {}, area: :tab)
-pub live underway: Round? = @progress.value.outing?.underway
+// Every change goes through `change`, which starts from what's stored, since a tab may not have
+// heard what another has done.
+live stored = storage.slot("outing", Progress(), on.outside_change: notice_other_tab())
+pub live underway: Round? = @stored.value.outing?.underway
 
 pub var screen = first_screen()
 
-// The outing that has just ended, if it earned a card.
-var latest: Entry? = none
+// The outing that her latest answer ended, if it did.
+pub var latest: Entry? = none
 
 pub live attempt: Attempt? = if @screen is :attempt(current) { current } else { none }
 pub live phase: Phase? = @attempt?.phase
@@ -41,6 +50,7 @@ pub live phase: Phase? = @attempt?.phase
 pub live direction: Direction = match @screen {
   :attempt(current) => current.climb.direction
   :turnaround => :down
+  :overtaken(last_direction) => last_direction
   :welcome | :card(_) | :logbook => :up
 }
 
@@ -53,7 +63,9 @@ tested claim if @attempt is some(current)
     and round.next_climb() == Climb { ..current.climb, taps: [] }
 }
 
-fn new_rng() -> Rng { random.new(Random.below(1 << 48)) }
+fn new_seed() -> Int { Random.below(1 << 48) }
+
+fn new_rng() -> Rng { random.new(new_seed()) }
 
 fn first_screen() -> Screen {
   if @underway?.direction == :down { :turnaround } else { :welcome }
@@ -65,32 +77,45 @@ pub fn open_logbook() { @screen = :logbook }
 
 pub fn open_card(entry: Entry) { @screen = :card(entry) }
 
-// An outing goes into the logbook the moment that it's over, in case she never opens its card.
-fn save(outing: Outing) {
-  if not outing.is_over() { return @progress.set(Progress { outing }) }
-
-  @latest = if outing.rounds.is_empty() { none } else { Entry { ended: Clock.now(), outing } }
-  if @latest is some(entry) { logbook.add(entry) }
-  @progress.set(Progress {})
+// An outing goes into the logbook the moment that it's over, in case she never opens its card. If
+// there's no room, it's tried again as each tab opens.
+fn log_ended_outings() {
+  for entry in copy @stored.value.unlogged {
+    if logbook.add(entry) { @stored.change(it => it.forget([entry])) }
+  }
 }
+
+task log_leftovers { log_ended_outings() }
+
+pub fn erase_logbook() {
+  logbook.erase()
+  @stored.change(it => it.forget(copy it.unlogged))
+}
+
+fn notice_other_tab() {
+  if @screen is :welcome | :turnaround { return set_out() }
+  if @phase is none | some(:finishing | :reviewing) { return }
+  if @attempt?.bookmark is some(bookmark) and @stored.value.bookmark() != bookmark { give_way() }
+}
+
+fn give_way() { @screen = :overtaken(@direction) }
 
 pub fn practice() {
   var rng = new_rng()
   climb = Climb { route: setter.set_practice(edit rng), direction: @direction }
-  begin(Attempt { climb, kind: none, title: "Practice" })
+  begin(Attempt { climb, kind: none, bookmark: none, title: "Practice" })
 }
 
 // Shows the outing's next route, and sets out on a new outing if none is underway.
 pub fn start_climb() {
-  if @underway is none {
-    var rng = new_rng()
-    save(Outing(edit rng))
-  }
+  seed = new_seed()
+  @stored.change(it => it.carry_on(seed))
 
-  round = @underway else return
+  bookmark = @stored.value.bookmark() else return
+  round = bookmark.round
   climb = round.next_climb() else return
   title = "Route {round.answers.size + 1} of {round.order.size}"
-  begin(Attempt { climb, kind: round.next_kind(), title })
+  begin(Attempt { climb, kind: round.next_kind(), bookmark, title })
 }
 
 fn begin(take next: Attempt) {
@@ -100,19 +125,21 @@ fn begin(take next: Attempt) {
 
 // Leaves a review for whatever comes next.
 pub fn go_on() {
-  round = @underway else return show_card()
-  if round.direction == @direction { start_climb() } else { @screen = :turnaround }
+  if @latest is some(entry) { open_card(entry) } else { carry_on() }
 }
 
-fn show_card() {
-  if @latest is some(entry) { open_card(entry) } else { set_out() }
+pub live is_turning_around = @direction == :up and @underway?.direction == :down
+
+pub fn carry_on() {
+  if @is_turning_around { @screen = :turnaround } else { start_climb() }
 }
 
 pub action ask_to_stop() {
   skip if running
 
   interrupt()
-  detail = if @progress.value.outing?.rounds.size == 0 {
+  outing_number = copy @stored.value.outing_number
+  detail = if @stored.value.outing?.rounds.size == 0 {
     "You haven't finished a round, so there will be no route card."
   } else {
     "Your route card will cover the rounds that you've finished."
@@ -127,10 +154,10 @@ pub action ask_to_stop() {
     return
   }
 
-  var outing = copy @progress.value.outing else return
-  outing.stop_early()
-  save(outing)
-  show_card()
+  now = Clock.now()
+  ended = @stored.change(it => it.end(outing_number, now)) catch Overtaken(_) { return give_way() }
+  log_ended_outings()
+  if ended is some(entry) { open_card(entry) } else { set_out() }
 }
 
 fn move_phase(from: Phase, to: Phase) {
@@ -159,16 +186,18 @@ pub live has_tapped =
 pub fn finish() {
   if not @has_tapped { return }
   current = @attempt else return
-  if current.kind is not none { record(current.climb.taps) }
+  if current.bookmark is some(bookmark) {
+    record(bookmark, current.climb.taps) catch Overtaken(_) { return give_way() }
+  }
+
   move_phase(:climbing, :finishing)
   if current.climb.is_clean() { sound.yodel() } else { sound.fall() }
 }
 
-fn record(take taps: Taps) {
-  var outing = copy @progress.value.outing else return
-  var rng = new_rng()
-  outing.record(taps, edit rng)
-  save(outing)
+fn record(bookmark: Bookmark, taps: Taps) {
+  (seed, now) = (new_seed(), Clock.now())
+  @latest = @stored.change(it => it.answer(bookmark, taps, seed, now))
+  log_ended_outings()
 }
 
 task show_route {
@@ -180,7 +209,7 @@ task show_route {
 }
 
 task call_ibex_back {
-  run while @phase == :interrupted
+  run while @phase == :interrupted or @screen is :overtaken(_)
 
   ibex.wait_in_meadow()
 }

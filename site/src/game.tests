@@ -1,3 +1,4 @@
+import json { Json }
 import test_tabs { css, open_tab, wait }
 import ./player { answer, fall_three_times, heading, press_on, stage, tap_all, watch }
 import ./route { route_over }
@@ -40,14 +41,14 @@ test "after a reload on the way down, she's reminded to go backward" {
   expect heading(tab) == "Now for the way down"
 }
 
-test "two tabs each have their own outing" {
+test "two tabs share one outing" {
   set_time_limit(2m)
   (first, second) = (open_tab("/"), open_tab("/"))
   press_on(first)
   answer(first, watch(first))
-  second.click("Start climbing")
+  second.click("Carry on")
 
-  expect stage(second) == "Going up · 4 ledges · Route 1 of 3"
+  expect stage(second) == "Going up · 4 ledges · Route 2 of 3"
 }
 
 test "ending early scores only whole rounds" {
@@ -113,7 +114,7 @@ test "she can play although nothing can be saved" {
 
 test "a damaged save gives a fresh start" {
   tab = open_tab("/")
-  tab.store(:tab, "outing", `{"outing":{"rounds":[7]}}`)
+  tab.store(:local, "outing", `{"outing":{"rounds":[7]}}`)
   tab.reload()
   tab.click("Start climbing")
 
@@ -157,10 +158,10 @@ test "practice in the middle of an outing leaves its answers alone" {
   tab = open_tab("/")
   press_on(tab)
   answer(tab, watch(tab))
-  saved = tab.stored(:tab, "outing")
+  saved = tab.stored(:local, "outing")
   tab.reload()
   tab.click("Practice first")
   answer(tab, watch(tab))
 
-  expect saved is not none and tab.stored(:tab, "outing") == saved
+  expect saved is not none and tab.stored(:local, "outing") == saved
 }

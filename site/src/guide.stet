@@ -10,6 +10,7 @@ pub view Guide() {
       :welcome => <Welcome/>
       :turnaround => <Turnaround/>
       :attempt(attempt) => <Stage attempt={attempt}/>
+      :overtaken(_) => <Overtaken/>
       :card(_) | :logbook => {}
     }
   </section>
@@ -41,6 +42,20 @@ view Turnaround() {
   <footer>
     <button autofocus class="primary" on.click={game.start_climb()}>"Start down"</button>
     <button on.click={game.practice()}>"Practice first"</button>
+  </footer>
+}
+
+view Overtaken() {
+  is_over = game.underway is none
+
+  <h2>
+    if is_over { "Your outing has ended" } else { "Your outing has moved on" }
+  </h2>
+  <p>"That happened in another tab, so an answer here isn't scored."</p>
+  <footer>
+    <button autofocus class="primary" on.click={game.carry_on()}>
+      if is_over { "Start climbing" } else { "Carry on" }
+    </button>
   </footer>
 }
 

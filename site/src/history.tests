@@ -80,8 +80,8 @@ test "an outing is logged once, even if she reloads before opening its card" {
 test "outings from two tabs are both kept" {
   set_time_limit(2m)
   tabs = [open_tab("/"), open_tab("/")]
-  for tab in tabs { fall_three_times(tab) }
   for tab in tabs {
+    fall_three_times(tab)
     tab.click("End outing")
     tab.click("End it")
   }

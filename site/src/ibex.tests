@@ -27,7 +27,7 @@ fn expect_even_stroll(tab: BrowserTab, route: Route) {
 
 // Carries on with this outing, and gives the route that's due.
 fn resume(tab: BrowserTab, outing: Outing) -> Route {
-  tab.store(:tab, "outing", "\{\"outing\":{json.encode(outing)}}")
+  tab.store(:local, "outing", "\{\"outing\":{json.encode(outing)}}")
   tab.reload()
   press_on(tab)
   outing.underway?.next_climb()?.route else panic("the outing is underway")

@@ -91,15 +91,17 @@ fn read_set_aside() -> List<Logbook?> {
   keys_from(unread_key).filter_map(key => Storage.get(:local, key)).map(text => from_text(text))
 }
 
-pub fn add(entry: Entry) {
+// Returns whether the entry is safely stored. Adding it again changes nothing.
+pub fn add(entry: Entry) -> Bool {
   // The slot is about to set its text aside, so whatever it set aside last time has to make way.
   if @saved.is_unreadable and Storage.get(:local, unread_key) is some(earlier) {
     is_copied = Storage.set(:local, "{unread_key}.{page.uuid()}", earlier)
     if is_copied { _ = Storage.set(:local, unread_key, none) }
   }
 
-  @saved.change(it => it.entries.push(entry))
+  @saved.change(it => if not it.entries.has(entry) { it.entries.push(entry) })
   @set_aside = read_set_aside()
+  not @saved.has_failed
 }
 
 pub fn erase() {

@@ -58,7 +58,10 @@ view Measures(route: Route) {
 }
 
 fn next_label() -> Text {
-  round = game.underway else return "See your route card"
-  if round.direction != game.direction { return "Turn around" }
+  if game.latest is not none { return "See your route card" }
+
+  // Another tab may have ended the outing.
+  round = game.underway else return "Start climbing"
+  if game.is_turning_around { return "Turn around" }
   if round.answers.is_empty() { "On to {round.routes.length()} ledges" } else { "Next route" }
 }

@@ -64,7 +64,7 @@ fn ask_to_erase() {
     accept: "Erase",
     is_destructive: true,
   ) {
-    logbook.erase()
+    game.erase_logbook()
   }
 }
 

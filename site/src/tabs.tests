@@ -4,6 +4,7 @@ import random
 import test_tabs { BrowserTab, css, open_tab, wait }
 import ./climb { Climb }
 import ./cliff { Ledge }
+import ./history { entry_with }
 import ./logbook { Entry }
 import ./player {
   answer, climb_cleanly, end_outing, fall_three_times, heading, outings_listed, press_on, stage,
@@ -167,7 +168,7 @@ test "ending an outing keeps a round that another tab finished while she was dec
   first.click("End it")
 
   expect first.texts(css(".spans dd")) == ["4", "4", "4", "–", "–"]
-  expect second.is_visible("Start climbing") and outings_listed(second) == 1
+  expect second.is_visible("Start climbing") and outings_listed(first) == 1
 }
 
 test "a tab that's waiting offers whatever is due" {
@@ -180,7 +181,7 @@ test "a tab that's waiting offers whatever is due" {
   expect waiting.is_visible("Start climbing")
 }
 
-test "an outing that ends while the logbook has no room is logged later, unless she erases it" {
+test "if its end can't be saved, an outing is still there to end after a reload" {
   set_time_limit(2m)
   tab = open_tab("/")
   fall_three_times(tab)
@@ -188,17 +189,34 @@ test "an outing that ends while the logbook has no room is logged later, unless 
   end_outing(tab)
   expect outings_listed(tab) == 1 and logged_climbs(tab).is_empty()
 
+  tab.set_storage_full(false)
+  tab.reload()
+  end_outing(tab)
+  expect outings_listed(tab) == 1 and logged_climbs(tab).size == 3
+}
+
+test "an outing that the logbook had no room for is logged later, once, unless she erases it" {
+  entry = json.encode(entry_with(1, 4, 4, 4))
+  tab = open_tab("/")
+  tab.store(:local, "outing", "\{\"unlogged\":[{entry}]}")
+  if each(false, true) { tab.store(:local, "logbook", "\{\"entries\":[{entry}]}") }
+  tab.set_storage_full(true)
+  tab.reload()
+  expect outings_listed(tab) == 1
+
+  tab.set_storage_full(false)
   erases = each(false, true)
   if erases {
     tab.click("Erase logbook")
     tab.click("Erase")
   }
 
-  tab.set_storage_full(false)
   for _ in 0..2 {
     tab.reload()
-    expect tab.is_visible("Start climbing") and outings_listed(tab) == (if erases { 0 } else { 1 })
+    expect outings_listed(tab) == (if erases { 0 } else { 1 })
   }
+
+  expect not (tab.stored(:local, "outing") else "").contains("ledges")
 }
 
 test "Erase leaves an unfinished outing alone" {
