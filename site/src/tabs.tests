@@ -47,7 +47,7 @@ fn go_to_route(tab: BrowserTab) {
 }
 
 // What the logbook should come to hold, going only by what she has seen and done.
-data Diary { finished: List<Climb> = [], round: List<Climb> = [] }
+data Diary { finished: List<Climb> = [], round: List<Climb> = [], owes_answer: Bool = false }
 
 // Gets to her turn, and gives the route that she watched.
 fn take_turn(tab: BrowserTab, diary: Diary) -> Climb {
@@ -65,7 +65,7 @@ test "however she moves among tabs, each finished round is logged once, as she p
   // The route that each tab is waiting for her to answer.
   var turns: List<Climb?> = [none, none]
   for _ in 0..40 {
-    at = if rng.below(3) == 0 {
+    at = if rng.below(6) == 0 {
       rng.below(2)
     } else {
       turns.find_where(it => it is not none) else 0
@@ -80,7 +80,7 @@ test "however she moves among tabs, each finished round is logged once, as she p
       }
       (2, _) if tab.is_visible("End outing") => {
         end_outing(tab)
-        diary.round = []
+        diary = Diary { finished: diary.finished }
         turns = [none, none]
       }
       (_, some(shown)) => {
@@ -88,13 +88,20 @@ test "however she moves among tabs, each finished round is logged once, as she p
         answer(tab, climb.taps)
         expect heading(tab) == (if climb.is_clean() { "A clean climb" } else { "1 mistake" })
         diary.round.push(climb)
+        diary.owes_answer = false
         if diary.round.size == (if climb.direction == :up { 3 } else { 2 }) {
           diary = Diary { finished: diary.finished + diary.round }
         }
 
         turns = [none, none]
       }
-      else => turns[at] = take_turn(tab, diary)
+      else => {
+        // She has had her look at any route that she hasn't answered, so its round is gone.
+        if diary.owes_answer { diary.round = [] }
+        diary.owes_answer = true
+        turns = [none, none]
+        turns[at] = take_turn(tab, diary)
+      }
     }
 
     for i in 0..2 {
@@ -144,6 +151,17 @@ test "an answer isn't scored after another tab has moved on, even if this one ha
 
   tab.click(if climbs { "Carry on" } else { "Start climbing" })
   expect stage(tab) == "Going up · 4 ledges · {due}"
+}
+
+test "a route that another tab has shown isn't shown again, even if this one hadn't heard" {
+  tab = open_tab("/")
+  press_on(tab)
+  tab.hide()
+  unheard(tab, other => _ = take_over(other))
+  tab.show()
+  tab.click("Watch from the start")
+
+  expect watch(tab).is_empty() and heading(tab) == "Your outing has moved on"
 }
 
 test "an outing that two tabs both end is logged once, and the next one isn't ended with it" {
