@@ -126,7 +126,7 @@ test "after three falls she turns around, and has to retrace routes backward" {
   expect heading(tab) == "A clean climb" and is_standing_at(tab, "climber", 250, 790)
 }
 
-test "if the page is hidden while the ibex climbs, it starts again when she's ready" {
+test "if the page is hidden while the ibex climbs, it takes a new route when she's ready" {
   tab = open_tab("/")
   tab.click("Start climbing")
   wait(2500ms)
@@ -135,7 +135,7 @@ test "if the page is hidden while the ibex climbs, it starts again when she's re
   tab.show()
   expect is_standing_at(tab, "ibex", 320, 790)
 
-  tab.click("Watch from the start")
+  tab.click("Watch a new route")
   route = watch(tab)
   answer(tab, route)
   expect route.size == 4 and heading(tab) == "A clean climb"

@@ -15,16 +15,13 @@ import ./trio { Kind }
 // This is long enough to see her top out or fall.
 const time_to_finish = 1100ms
 
-pub type Phase = watching | interrupted | climbing | finishing | reviewing
+// What cut short her one look at a route, or her answer to it.
+pub type Cause = hiding | dialog | leaving
 
-// A practice climb has no kind or bookmark, and isn't scored.
-pub data Attempt {
-  climb: Climb,
-  kind: Kind?,
-  bookmark: Bookmark?,
-  title: Text,
-  phase: Phase = :watching,
-}
+pub type Phase = watching | interrupted | starting_over(Cause) | climbing | finishing | reviewing
+
+// A practice climb has no kind, and isn't scored.
+pub data Attempt { climb: Climb, kind: Kind?, title: Text, phase: Phase = :watching }
 
 pub type Screen =
   | welcome
@@ -40,6 +37,9 @@ live stored = storage.slot("outing", Progress(), on.outside_change: notice_other
 pub live underway: Round? = @stored.value.outing?.underway
 
 pub var screen = first_screen()
+
+// Where the outing stood for this tab's latest attempt, unless that was practice.
+var bookmark: Bookmark? = none
 
 // The outing that her latest answer ended, if it did.
 pub var latest: Entry? = none
@@ -61,6 +61,11 @@ tested claim if @attempt is some(current)
   @underway is some(round)
     and round.next_kind() == current.kind
     and round.next_climb() == Climb { ..current.climb, taps: [] }
+}
+
+// And her turn only comes after a showing that has been counted.
+tested claim if @phase == :climbing and @attempt?.kind is not none {
+  @bookmark?.showing is not none and @stored.value.bookmark() == @bookmark
 }
 
 fn new_seed() -> Int { Random.below(1 << 48) }
@@ -95,7 +100,7 @@ pub fn erase_logbook() {
 fn notice_other_tab() {
   if @screen is :welcome | :turnaround { return set_out() }
   if @phase is none | some(:finishing | :reviewing) { return }
-  if @attempt?.bookmark is some(bookmark) and @stored.value.bookmark() != bookmark { give_way() }
+  if @bookmark is not none and @stored.value.bookmark() != @bookmark { give_way() }
 }
 
 fn give_way() { @screen = :overtaken(@direction) }
@@ -103,20 +108,33 @@ fn give_way() { @screen = :overtaken(@direction) }
 pub fn practice() {
   var rng = new_rng()
   climb = Climb { route: setter.set_practice(edit rng), direction: @direction }
-  begin(Attempt { climb, kind: none, bookmark: none, title: "Practice" })
+  @bookmark = none
+  begin(Attempt { climb, kind: none, title: "Practice" })
 }
 
-// Shows the outing's next route, and sets out on a new outing if none is underway.
+// Shows the outing's next route, and sets out on a new outing if none is underway. If a route was
+// left unanswered, she's first told that the round starts over.
 pub fn start_climb() {
-  seed = new_seed()
-  @stored.change(it => it.carry_on(seed))
-
-  bookmark = @stored.value.bookmark() else return
-  round = bookmark.round
-  climb = round.next_climb() else return
-  title = "Route {round.answers.size + 1} of {round.order.size}"
-  begin(Attempt { climb, kind: round.next_kind(), bookmark, title })
+  if begin_next_route() { move_phase(:watching, :starting_over(:leaving)) }
 }
+
+// Goes on from being told that the round starts over.
+pub fn start_over() { _ = begin_next_route() }
+
+// Returns true if the round had to start over.
+fn begin_next_route() -> Bool {
+  seed = new_seed()
+  starts_over = @stored.change(it => it.carry_on(seed))
+
+  @bookmark = @stored.value.bookmark()
+  round = @underway else panic("carrying on leaves a round underway")
+  climb = round.next_climb() else panic("a round that's underway has a next route")
+  title = title_in(round, round.answers.size + 1)
+  begin(Attempt { climb, kind: round.next_kind(), title })
+  starts_over
+}
+
+fn title_in(round: Round, number: Int) -> Text { "Route {number} of {round.order.size}" }
 
 fn begin(take next: Attempt) {
   sound.prepare()
@@ -137,7 +155,7 @@ pub fn carry_on() {
 pub action ask_to_stop() {
   skip if running
 
-  interrupt()
+  interrupt(:dialog)
   outing_number = copy @stored.value.outing_number
   detail = if @stored.value.outing?.rounds.size == 0 {
     "You haven't finished a round, so there will be no route card."
@@ -164,8 +182,19 @@ fn move_phase(from: Phase, to: Phase) {
   if edit @screen is :attempt(current) and current.phase == from { current.phase = to }
 }
 
-// A route that she couldn't watch to its end is shown again, since a fall would prove nothing.
-pub fn interrupt() { move_phase(:watching, :interrupted) }
+// A fall from a route that she couldn't watch to its end would prove nothing, and nor would a clean
+// climb after a second look. The new round is set when she carries on, so that whichever tab she
+// does that in can tell her why.
+pub fn interrupt(cause: Cause) {
+  if edit @screen is :attempt(current) and current.phase == :watching {
+    if @bookmark is some(bookmark) and bookmark.showing is not none {
+      current.title = title_in(bookmark.round, 1)
+      current.phase = :starting_over(cause)
+    } else {
+      current.phase = :interrupted
+    }
+  }
+}
 
 pub fn watch_again() { move_phase(:interrupted, :watching) }
 
@@ -186,7 +215,7 @@ pub live has_tapped =
 pub fn finish() {
   if not @has_tapped { return }
   current = @attempt else return
-  if current.bookmark is some(bookmark) {
+  if @bookmark is some(bookmark) {
     record(bookmark, current.climb.taps) catch Overtaken(_) { return give_way() }
   }
 
@@ -204,12 +233,20 @@ task show_route {
   run while @phase == :watching
 
   current = @attempt else return
+  await ibex.get_ready()
+  spend_look() catch Overtaken(_) { return give_way() }
   await ibex.stroll(current.climb.route)
   move_phase(:watching, :climbing)
 }
 
+// This is saved before the ibex leaves the meadow, so that no reload or other tab can miss it.
+fn spend_look() {
+  unshown = copy @bookmark else return
+  @bookmark = @stored.change(it => it.show(unshown))
+}
+
 task call_ibex_back {
-  run while @phase == :interrupted or @screen is :overtaken(_)
+  run while @phase is some(:interrupted | :starting_over(_)) or @screen is :overtaken(_)
 
   ibex.wait_in_meadow()
 }
@@ -224,7 +261,7 @@ task show_review {
 task notice_hiding {
   loop {
     await Window.wait_for(["visibilitychange"])
-    if not Window.is_visible() { interrupt() }
+    if not Window.is_visible() { interrupt(:hiding) }
   }
 }
 
@@ -234,6 +271,7 @@ task show_off {
 
   var rng = new_rng()
   loop {
+    await ibex.get_ready()
     await ibex.stroll(setter.set_trio(5, edit rng).tangled, is_heard: false)
     await sleep(3s)
   }

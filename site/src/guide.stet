@@ -1,7 +1,7 @@
 // The panel beside the cliff, which says what to do next.
 import icons { Icon }
 import ./climb { Climb, most_taps }
-import ./game { Attempt }
+import ./game { Attempt, Cause }
 import ./review { Review }
 
 pub view Guide() {
@@ -66,6 +66,7 @@ view Stage(attempt: Attempt) {
   match attempt.phase {
     :watching => <Watching climb={climb}/>
     :interrupted => <Interrupted/>
+    :starting_over(cause) => <StartingOver cause={cause}/>
     :climbing => <Climbing climb={climb}/>
     :finishing => <h2>
       if climb.is_clean() { "Made it!" } else { "Whoa!" }
@@ -89,6 +90,20 @@ view Interrupted() {
   <h2>"The ibex waited for you"</h2>
   <footer>
     <button autofocus class="primary" on.click={game.watch_again()}>"Watch from the start"</button>
+  </footer>
+}
+
+table reason(cause: Cause) -> Str {
+  :hiding  => "The page was hidden while the ibex climbed."
+  :dialog  => "You opened a dialog while the ibex climbed."
+  :leaving => "You left a route unanswered, by a reload or for another tab."
+}
+
+view StartingOver(cause: Cause) {
+  <h2>"The round starts over"</h2>
+  <p role="alert">"{reason(cause)} Each route gets one look, so you'll have new ones."</p>
+  <footer>
+    <button autofocus class="primary" on.click={game.start_over()}>"Watch a new route"</button>
   </footer>
 }
 

@@ -8,7 +8,7 @@ pub view Header() {
   var shows_help = false
 
   fn open_help() {
-    game.interrupt()
+    game.interrupt(:dialog)
     @shows_help = true
   }
 

@@ -23,23 +23,30 @@ pub fn wait_in_meadow() {
   @stroll_number += 1
 }
 
-// Takes the ibex from the meadow, by the route's ledges, to the summit.
+// This comes before each stroll.
+pub fn get_ready() {
+  claim before pause(time) { time == time_to_get_ready }
+  claim if succeeds { pause.calls.size == 1 }
+
+  wait_in_meadow()
+  await pause(time_to_get_ready)
+}
+
+// Takes the ibex from the meadow, by the route's ledges, to the summit. It leaves at once.
 pub fn stroll(route: Route, is_heard: Bool = true) {
   // It keeps to one timetable, whatever the route.
   claim before pause(time) { time == timetable(pause.calls.size) }
-  claim before leap_to(_) { pause.calls.size == 2 * leap_to.calls.size + 2 }
-  claim if succeeds { pause.calls.size == 2 * route.size() + 3 }
+  claim before leap_to(_) { pause.calls.size == 2 * leap_to.calls.size }
+  claim if succeeds { pause.calls.size == 2 * route.size() + 1 }
 
   // It leaps to each of the route's ledges in order, and then to the summit.
   claim before leap_to(stop) { stop == stop_after(leap_to.calls.size, route) }
   claim if succeeds { leap_to.calls.size == route.size() + 1 }
 
-  wait_in_meadow()
-  await pause(time_to_get_ready - time_on_ledge)
   for done, stop in route.ledges.map(it => cliff.position(it)) + [cliff.summit] {
-    invariant leap_to.calls.size == done and pause.calls.size == 2 * done + 1
+    invariant leap_to.calls.size == done and pause.calls.size == max(2 * done - 1, 0)
 
-    await pause(time_on_ledge)
+    if done > 0 { await pause(time_on_ledge) }
     leap_to(stop)
     await pause(time_in_air)
     if is_heard { sound.hoofbeat() }
@@ -51,9 +58,8 @@ fn pause(time: Duration) { await sleep(time) }
 
 fn leap_to(stop: Point) { @trail.push(stop) }
 
-// It gets ready, and then rests and leaps by turns.
+// It leaps and rests by turns.
 spec fn timetable(pauses_so_far: Int) -> Duration {
-  if pauses_so_far == 0 { return time_to_get_ready - time_on_ledge }
   if pauses_so_far % 2 == 1 { time_on_ledge } else { time_in_air }
 }
 

@@ -3,6 +3,7 @@ import random
 import test_tabs { BrowserTab, css, open_tab, wait }
 import ./outing { Outing }
 import ./player { heading, is_standing_at, press_on, watch }
+import ./progress { Progress }
 
 with test_tabs
 
@@ -52,12 +53,25 @@ test "a route that's shown again is the same one, at the same pace" {
   tab = open_tab("/")
   var rng = random.new(1)
   route = resume(tab, Outing(edit rng))
-  wait(each(200ms, 1200ms, 2700ms, 5399ms))
+  wait(each(200ms, 700ms, 999ms))
   tab.hide()
   tab.show()
   tab.click("Watch from the start")
 
   expect_even_stroll(tab, route)
+}
+
+test "the route that takes an interrupted one's place is shown at the same pace" {
+  tab = open_tab("/")
+  var rng = random.new(1)
+  _ = resume(tab, Outing(edit rng))
+  wait(each(1200ms, 2700ms, 5399ms))
+  tab.hide()
+  tab.show()
+  tab.click("Watch a new route")
+
+  saved = json.decode<Progress>(tab.stored(:local, "outing") else "")
+  expect_even_stroll(tab, saved.bookmark()?.round.next_climb()?.route else panic("a route is due"))
 }
 
 test "on the summit, the ibex faces the same way whichever side it came from" {

@@ -1,25 +1,20 @@
 // Once the ibex has left the meadow, that showing of a route is her only one.
-import json { Json }
+import json
 import test_tabs { BrowserTab, css, open_tab, wait }
 import ./cliff { Ledge }
 import ./player {
   answer, climb_cleanly, end_outing, fall_three_times, heading, is_standing_at, ledge_under,
   outings_listed, press_on, stage, tap_all, watch,
 }
-import ./ledges { name_of }
-import ./round { Round }
+import ./progress { Progress }
 import ./trio { Kind }
 
 with test_tabs
 
-data SavedOuting { underway: Round }
-data SavedProgress { outing: SavedOuting }
-SavedProgress is Json
-
 // All the routes of the round that's underway, whether or not she has seen them.
 fn routes_underway(tab: BrowserTab) -> List<List<Ledge>> {
-  saved = json.try_decode<SavedProgress>(tab.stored(:local, "outing") else "")
-  routes = saved?.outing.underway.routes else panic("a round is underway")
+  saved = json.try_decode<Progress>(tab.stored(:local, "outing") else "")
+  routes = saved?.bookmark()?.round.routes else panic("a round is underway")
   Kind.all.map(kind => routes.route(kind).ledges)
 }
 
@@ -151,7 +146,8 @@ test "carrying on in another tab takes the turn from this one" {
   start_over(second, "another tab", "Going up · 4 ledges · Route 1 of 3")
   answer(second, watch(second))
 
-  expect heading(first) == "Your outing has moved on" and first.is_disabled(name_of(0))
+  expect heading(first) == "Your outing has moved on"
+  expect first.attribute(css(".scene"), "inert") is not none
   first.click("Carry on")
   expect stage(first) == "Going up · 4 ledges · Route 2 of 3"
   answer(first, watch(first))

@@ -71,6 +71,25 @@ pub fn Outing.record(edit self, take taps: Taps, edit rng: Rng) {
   }
 }
 
+// Puts a new round in place of the one that's underway, whose answers aren't scored.
+pub fn Outing.start_over(edit self, edit rng: Rng) {
+  claim @rounds == old @rounds and @is_over() == old @is_over()
+  claim if old @underway is some(replaced) {
+    @underway is some(fresh)
+      and fresh.stage() == replaced.stage()
+      and fresh.answers.is_empty()
+      and fresh.routes.is_apart_from(replaced.routes)
+      and every finished in @rounds { fresh.routes.is_apart_from(finished.routes) }
+  }
+
+  // Starting over doesn't undo a fall.
+  claim @has_fallen() == old @has_fallen()
+
+  round = @underway else return
+  if round.has_fall() { @has_fall_in_dropped_round = true }
+  @underway = Round(round.stage(), @rounds + [round], edit rng)
+}
+
 pub fn Outing.stop_early(edit self) {
   claim @is_over() and @rounds == old @rounds
 
