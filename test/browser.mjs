@@ -14,18 +14,46 @@ const contentTypes = { ".html": "text/html", ".js": "text/javascript", ".svg": "
 // A fair trio. The first two start and end on opposite sides, so that a hint of either would show.
 export const routes = { tidy: [2, 11, 6, 14], tangled: [1, 10, 6, 13], leaping: [1, 13, 3, 14] };
 
-// A saved outing in which this route is due. To be going down, she has fallen from a whole round.
-function outingAt(kind, direction) {
-  const trio = Object.fromEntries(Object.entries(routes).map(([name, ledges]) => [name, { ledges }]));
-  const round = (way, kinds, answers) => ({ direction: way, routes: trio, order: kinds, answers });
-  const dueFirst = (kinds) => [kind, ...kinds.filter((other) => other !== kind)];
-  const kinds = Object.keys(routes);
+// A trio of each length.
+export const routesOf = {
+  4: routes,
+  5: { tidy: [0, 4, 13, 11, 14], tangled: [3, 6, 13, 9, 14], leaping: [2, 14, 1, 9, 12] },
+  6: { tidy: [3, 10, 7, 14, 13, 12], tangled: [0, 2, 6, 1, 4, 12], leaping: [1, 5, 8, 14, 2, 15] },
+  7: { tidy: [2, 6, 3, 7, 10, 12, 14], tangled: [1, 5, 8, 9, 4, 6, 14], leaping: [3, 14, 6, 8, 9, 10, 12] },
+  8: {
+    tidy: [3, 10, 6, 1, 8, 9, 14, 13],
+    tangled: [1, 4, 12, 9, 0, 8, 13, 15],
+    leaping: [0, 11, 4, 10, 9, 14, 8, 12],
+  },
+  9: {
+    tidy: [3, 11, 5, 8, 13, 14, 9, 10, 15],
+    tangled: [3, 6, 5, 13, 10, 11, 7, 9, 15],
+    leaping: [1, 7, 6, 10, 0, 14, 8, 13, 12],
+  },
+  10: {
+    tidy: [0, 5, 3, 10, 4, 8, 13, 11, 14, 15],
+    tangled: [0, 4, 9, 6, 11, 3, 10, 2, 7, 15],
+    leaping: [0, 12, 11, 5, 10, 9, 1, 3, 15, 14],
+  },
+};
 
-  if (direction === "up") return { rounds: [], underway: round("up", dueFirst(kinds), []) };
-  return {
-    rounds: [round("up", kinds, [[0], [0], [0]])],
-    underway: round("down", dueFirst(["tidy", "tangled"]), []),
+// A saved outing in which this route is due. She has climbed all the shorter ones this way cleanly,
+// and to be going down, she has fallen from a whole round.
+function outingAt(kind, direction, length) {
+  const round = (way, size, order, answers) => {
+    const trio = Object.entries(routesOf[size]).map(([name, ledges]) => [name, { ledges }]);
+    return { direction: way, routes: Object.fromEntries(trio), order, answers };
   };
+
+  const isUp = direction === "up";
+  const kinds = isUp ? Object.keys(routes) : ["tidy", "tangled"];
+  const rounds = isUp ? [] : [round("up", 4, Object.keys(routes), [[0], [0], [0]])];
+  for (let size = 4; size < length; size++) {
+    const answers = kinds.map((it) => (isUp ? routesOf[size][it] : routesOf[size][it].toReversed()));
+    rounds.push(round(direction, size, kinds, answers));
+  }
+
+  return { rounds, underway: round(direction, length, [kind, ...kinds.filter((it) => it !== kind)], []) };
 }
 
 async function serveSite() {
@@ -157,7 +185,7 @@ class Page {
 }
 
 // Calls `use` with a page on whose first screen a route of this kind is due, and gives its result.
-export async function withPage({ kind, direction, isPhone = false }, use) {
+export async function withPage({ kind, direction, length = 4, isPhone = false }, use) {
   const server = await serveSite();
   const profile = await mkdtemp(join(tmpdir(), "ibex-"));
   const chromium = startChromium(profile);
@@ -173,7 +201,7 @@ export async function withPage({ kind, direction, isPhone = false }, use) {
     await page.send("Emulation.setDeviceMetricsOverride", { ...size, deviceScaleFactor: 1, mobile: isPhone });
     if (isPhone) await page.send("Emulation.setTouchEmulationEnabled", { enabled: true });
 
-    const saved = JSON.stringify({ outing: outingAt(kind, direction) });
+    const saved = JSON.stringify({ outing: outingAt(kind, direction, length) });
     await page.send("Page.enable");
     await page.send("Page.addScriptToEvaluateOnNewDocument", {
       source: `localStorage.setItem("outing", ${JSON.stringify(saved)})`,

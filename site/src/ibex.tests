@@ -2,7 +2,7 @@ import json
 import random
 import test_tabs { BrowserTab, css, open_tab, wait }
 import ./outing { Outing }
-import ./player { heading, is_standing_at, press_on, watch }
+import ./player { heading, is_standing_at, resume, watch }
 import ./progress { Progress }
 
 with test_tabs
@@ -24,14 +24,6 @@ fn expect_even_stroll(tab: BrowserTab, route: Route) {
   expect heading(tab) == "Watch the ibex"
   wait(1ms)
   expect heading(tab) == "Your turn 0 tapped" and is_at(tab, cliff.summit)
-}
-
-// Carries on with this outing, and gives the route that's due.
-fn resume(tab: BrowserTab, outing: Outing) -> Route {
-  tab.store(:local, "outing", "\{\"outing\":{json.encode(outing)}}")
-  tab.reload()
-  press_on(tab)
-  outing.underway?.next_climb()?.route else panic("the outing is underway")
 }
 
 test "the ibex takes the route that was set, at one pace for every kind, length and direction" {

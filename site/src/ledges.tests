@@ -1,5 +1,7 @@
-import test_tabs { BrowserTab, css, open_tab }
-import ./player { answer, press_on, tap_all, watch }
+import random
+import test_tabs { BrowserTab, css, open_tab, wait }
+import ./outing { Outing }
+import ./player { answer, heading, press_on, resume, tap_all, watch }
 
 with test_tabs
 
@@ -32,4 +34,32 @@ test "the cliff is the same after the ibex and the climber have been over it" {
 
   answer(tab, [])
   expect (looks(tab), shape_count(tab)) == untouched
+}
+
+test "nothing is added to the cliff on a route of any kind, length or direction" {
+  set_time_limit(5m)
+  tab = open_tab("/")
+  (untouched, shapes) = (looks(tab), shape_count(tab))
+  var rng = random.new(1)
+  var outing = Outing(edit rng), climbed = 0
+  while outing.underway?.next_climb() is some(climb) {
+    _ = resume(tab, outing)
+    while heading(tab) == "Watch the ibex" {
+      wait(1s)
+      expect shape_count(tab) == shapes
+    }
+
+    for ledge in climb.wanted() {
+      tap_all(tab, [ledge])
+      expect shape_count(tab) == shapes
+    }
+
+    expect looks(tab) == untouched
+    answer(tab, [])
+    expect heading(tab) == "A clean climb" and shape_count(tab) == shapes
+    outing.record(climb.wanted(), edit rng)
+    climbed += 1
+  }
+
+  expect climbed == 35
 }

@@ -1,7 +1,9 @@
 // Plays the game as a person would, by watching where the ibex is drawn.
+import json
 import test_tabs { BrowserTab, css, wait }
 import ./cliff { Ledge }
 import ./ledges { name_of }
+import ./outing { Outing }
 import ./route { Route }
 
 pub fn is_standing_at(tab: BrowserTab, figure: Str, x: Int, y: Int) -> Bool {
@@ -34,6 +36,14 @@ pub fn tap_all(tab: BrowserTab, ledges: [Ledge]) {
 
 // Presses the guide's main button, whatever it says.
 pub fn press_on(tab: BrowserTab) { tab.click(css(".guide .primary")) }
+
+// Carries on with this outing, and gives the route that's due.
+pub fn resume(tab: BrowserTab, outing: Outing) -> Route {
+  tab.store(:local, "outing", "\{\"outing\":{json.encode(outing)}}")
+  tab.reload()
+  press_on(tab)
+  outing.underway?.next_climb()?.route else panic("the outing is underway")
+}
 
 // Taps the ledges, finishes, and waits for the review.
 pub fn answer(tab: BrowserTab, ledges: [Ledge]) {
