@@ -91,7 +91,7 @@ pub fn diagnose(outings: [Outing]) -> Diagnosis {
 }
 
 // A route is only ever compared with its twin from the same round.
-fn contrast(rounds: [Round], kind: Kind) -> Contrast {
+pub fn contrast(rounds: [Round], kind: Kind) -> Contrast {
   claim are_twins(result.pairs, rounds, kind)
   claim if result.times_worse() > 0 {
     any round in rounds { went_worse(round, kind) }

@@ -12,7 +12,7 @@ pub type Outing {
   pub readonly underway: Round?,
   has_fall_in_dropped_round: Bool = false,
 }
-  claim every round in @rounds { round.is_complete() }
+  claim every round in @rounds { round.is_complete() and round.suspect is none }
   claim if @underway is some(round) {
     not round.is_complete() and round.stage() == next_stage(@rounds)
   }

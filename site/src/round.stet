@@ -1,12 +1,14 @@
 // A round holds the length steady. She climbs the routes of one trio, in an order that she can't
-// predict.
+// predict. A trial's pair is a round too, with just the tidy route and the suspect's twin.
 import json { Json }
 import random { Rng }
 import ./climb { Climb, Direction, Taps }
 import ./setter
+import ./shape { Shape }
 import ./trio { Kind, Length, Trio }
 
-pub data Stage { direction: Direction, length: Length }
+// Only a pair has a suspect.
+pub data Stage { direction: Direction, length: Length, suspect: Shape? = none }
 
 // Long leaps are only tried on the way up, which keeps an outing short.
 pub fn kinds_for(direction: Direction) -> List<Kind> {
@@ -18,14 +20,19 @@ pub fn kinds_for(direction: Direction) -> List<Kind> {
   }
 }
 
+fn kinds_in(direction: Direction, suspect: Shape?) -> List<Kind> {
+  if suspect is some(shape) { [:tidy, shape.twin] } else { kinds_for(direction) }
+}
+
 pub type Round {
   pub readonly direction: Direction,
   pub readonly routes: Trio,
   pub readonly order: List<Kind>,
   pub readonly answers: List<Taps> = [],
+  pub readonly suspect: Shape? = none,
 }
-  claim @order.size == kinds_for(@direction).size and @answers.size <= @order.size
-  claim every kind in kinds_for(@direction) { @order.has(kind) }
+  claim @order.size == kinds_in(@direction, @suspect).size and @answers.size <= @order.size
+  claim every kind in kinds_in(@direction, @suspect) { @order.has(kind) }
 
 pub Round is Json
 
@@ -35,13 +42,18 @@ pub fn Round.new(stage: Stage, earlier: [Round], edit rng: Rng) -> Round {
   claim result.routes.is_even_overall()
   claim every other in earlier { result.routes.is_apart_from(other.routes) }
 
-  var order = kinds_for(stage.direction)
+  var order = kinds_in(stage.direction, stage.suspect)
   rng.shuffle(edit order)
   routes = setter.set_trio(stage.length, edit rng, seen: earlier.map(other => other.routes))
-  Round { direction: stage.direction, routes, order }
+  Round { direction: stage.direction, routes, order, suspect: stage.suspect }
 }
 
-pub fn Round.stage(self) -> Stage { Stage { direction: @direction, length: @routes.length() } }
+pub fn Round.stage(self) -> Stage {
+  Stage { direction: @direction, length: @routes.length(), suspect: @suspect }
+}
+
+// The kinds of route that she climbs, starting with the tidy one.
+pub fn Round.kinds(self) -> List<Kind> { kinds_in(@direction, @suspect) }
 
 pub fn Round.is_complete(self) -> Bool { @answers.size == @order.size }
 
@@ -75,6 +87,7 @@ pub fn Round.record(edit self, take taps: Taps) {
 pub spec fn has_gained(later: Round, earlier: Round, taps: Taps) -> Bool {
   later.routes == earlier.routes
     and later.direction == earlier.direction
+    and later.suspect == earlier.suspect
     and later.order == earlier.order
     and earlier.next_kind() is some(due)
     and earlier.next_climb() is some(shown)
@@ -94,7 +107,7 @@ pub fn Round.climb(self, kind: Kind) -> Climb? {
   }
 
   claim (result is not none) == @order[..@answers.size].has(kind)
-  claim if @is_complete() { (result is not none) == kinds_for(@direction).has(kind) }
+  claim if @is_complete() { (result is not none) == @kinds().has(kind) }
 
   taps = try @answers.get(try @order.find(kind))
   Climb { route: @routes.route(kind), direction: @direction, taps }

@@ -115,3 +115,13 @@ test "the ibex travels about as far on a tangled route as on its twin" (seed: u3
   // The match is made on hops that are each rounded down to a whole unit.
   expect max(tidy, tangled) - F64(routes.length() + 1) <= 1.05 * min(tidy, tangled)
 }
+
+// A trial's new pair avoids at most twenty others, whose sixty routes can't be in all of these.
+test "there are 61 trios with no route in common, of each length that a trial uses" {
+  length = Length(each(5..=trio.longest))
+  var rng = random.new(1)
+  var found = List<Trio>()
+  for _ in 0..61 { found.push(set_trio(length, edit rng, seen: found)) }
+
+  expect Set.of(found.flat_map(it => Kind.all.map(kind => it.route(kind).ledges))).size == 183
+}
