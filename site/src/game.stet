@@ -86,7 +86,7 @@ pub fn open_card(entry: Entry) { @screen = :card(entry) }
 // there's no room, it's tried again as each tab opens.
 fn log_ended_outings() {
   for entry in copy @stored.value.unlogged {
-    if logbook.add(entry) { @stored.change(it => it.forget([entry])) }
+    if logbook.outing_shelf.add(entry) { @stored.change(it => it.forget([entry])) }
   }
 }
 

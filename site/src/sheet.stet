@@ -37,10 +37,10 @@ pub view LogbookSheet() {
   <Paper label="Your logbook">
     <p class="eyebrow">"Your logbook"</p>
     <Damage/>
-    <History entries={logbook.entries} on.open={game.open_card(value)}/>
+    <History entries={logbook.outing_shelf.entries} on.open={game.open_card(value)}/>
     <footer>
       <button class="primary" on.click={game.set_out()}>"Back to the cliff"</button>
-      if logbook.has_anything {
+      if logbook.outing_shelf.has_anything {
         <button class="ghost" on.click={await ask_to_erase()}>"Erase logbook"</button>
       }
     </footer>
@@ -48,13 +48,19 @@ pub view LogbookSheet() {
 }
 
 view Damage() {
-  if logbook.has_unreadable_text {
-    part = if logbook.entries.is_empty() { "The logbook" } else { "An older part of the logbook" }
+  if logbook.outing_shelf.has_unreadable_text {
+    part = if logbook.outing_shelf.entries.is_empty() {
+      "The logbook"
+    } else {
+      "An older part of the logbook"
+    }
     <p class="alert warning">"{part} couldn't be read."</p>
   }
 
-  if logbook.damaged_count > 0 {
-    <p class="alert warning">"{logbook.damaged_count.with_noun("outing")} couldn't be read."</p>
+  if logbook.outing_shelf.damaged_count > 0 {
+    <p class="alert warning">
+      "{logbook.outing_shelf.damaged_count.with_noun("outing")} couldn't be read."
+    </p>
   }
 }
 
