@@ -87,6 +87,10 @@ p { margin: 0; text-wrap: wrap }
   & footer button { flex: auto; min-height: 2.75rem; font-size: 1rem }
 }
 
+.headline { display: grid; gap: 0.4rem }
+.headline h2 { font-size: clamp(1.7rem, 5vw, 2.4rem); line-height: 1.1 }
+.headline p { font-size: 1rem }
+
 .eyebrow {
   color: var(--muted-foreground);
   font-size: 0.75rem;

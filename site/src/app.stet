@@ -7,7 +7,7 @@ import ./keys
 import ./logbook
 import ./outing
 import ./scene { Scene }
-import ./sheet { CardSheet, LogbookSheet }
+import ./sheet { CardSheet, LogbookSheet, TrialSheet }
 
 // The logbook is only ever erased after she has said yes.
 claim before logbook.erase() { dialog.confirm returned true }
@@ -24,7 +24,8 @@ view Page() {
     <main>
       <Scene/>
       match game.screen {
-        :card(entry) => <CardSheet entry={entry}/>
+        :card(:outing(entry)) => <CardSheet entry={entry}/>
+        :card(:trial(entry)) => <TrialSheet entry={entry}/>
         :logbook => <LogbookSheet/>
         else => <Guide/>
       }

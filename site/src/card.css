@@ -2,6 +2,7 @@
 .round { display: grid; gap: 0.4rem; text-align: center }
 
 h4 { margin: 0; font-size: 0.85rem }
+h4 .eyebrow { display: block }
 figure { margin: 0 }
 figcaption { margin-top: 0.1rem; color: var(--muted-foreground); font-size: 0.75rem }
 .fell { --shaded-paper: #fadfd5 }

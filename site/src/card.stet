@@ -26,20 +26,25 @@ pub view Card(outing: Outing) {
     if outing.has_tried(direction) {
       <section id="routes-{direction.name}">
         <h3>"Your routes " <small>{direction.label}</small></h3>
-        <div class="rounds">
-          for i, round in outing.rounds key i {
-            if round.direction == direction { <RoundRoutes round={round}/> }
-          }
-        </div>
+        <Gallery rounds={outing.rounds.filter(round => round.direction == direction)}/>
       </section>
     }
   }
 }
 
-view RoundRoutes(round: Round) {
+pub view Gallery(rounds: List<Round>) {
+  <div class="rounds">
+    for i, round in rounds key i { <RoundRoutes round={round} number={i + 1}/> }
+  </div>
+}
+
+view RoundRoutes(round: Round, number: Int) {
   <div class="round">
-    <h4>"{round.routes.length()} ledges"</h4>
-    for kind in kinds_for(round.direction) {
+    <h4>
+      if round.suspect is not none { <span class="eyebrow">"Pair {number} "</span> }
+      "{round.routes.length()} ledges"
+    </h4>
+    for kind in round.kinds() {
       climb = round.climb(kind) else continue
       mistakes = climb.mistakes()
       <figure class="kind-{kind.name}" class.fell={mistakes > 0}>

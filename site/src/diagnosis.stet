@@ -19,6 +19,7 @@ pub fn Contrast.tidy_mistakes(self) -> Int { @pairs.sum(pair => pair.tidy) }
 pub fn Contrast.twin_mistakes(self) -> Int { @pairs.sum(pair => pair.twin) }
 pub fn Contrast.times_worse(self) -> Int { @pairs.count(pair => pair.twin > pair.tidy) }
 pub fn Contrast.times_better(self) -> Int { @pairs.count(pair => pair.twin < pair.tidy) }
+pub fn Contrast.times_level(self) -> Int { @pairs.count(pair => pair.twin == pair.tidy) }
 
 // This is a sign test. If the twins were as easy as each other, the lead would wander from zero by
 // about the square root of the rounds in which they differed. Twice that is clear, and 1.4 times

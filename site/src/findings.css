@@ -1,7 +1,3 @@
-.headline { display: grid; gap: 0.4rem }
-.headline h2 { font-size: clamp(1.7rem, 5vw, 2.4rem); line-height: 1.1 }
-.headline p { font-size: 1rem }
-
 .suspects { display: grid; grid-template-columns: repeat(auto-fit, minmax(14rem, 1fr)); gap: 0.75rem }
 
 .suspect {
@@ -15,6 +11,9 @@
 
 h4 { display: flex; align-items: center; justify-content: space-between; margin: 0; font-size: 1rem }
 .suspect p { color: var(--muted-foreground); font-size: 0.8rem }
+
+.ruling { padding-top: 0.4rem; border-top: 1px solid #e2d7bf }
+.ruling strong { display: block; color: var(--ink); font-size: 0.9rem }
 
 .bar { display: grid; grid-template-columns: 3.8rem 1fr minmax(2.9rem, auto); align-items: center; gap: 0.4rem }
 .bar strong { text-align: right }

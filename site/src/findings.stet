@@ -1,5 +1,9 @@
 // The diagnosis in words, with the figures that it rests on.
+import locale
 import ./diagnosis { Contrast, Diagnosis, Evidence, Reach, Verdict }
+import ./logbook { TrialEntry, latest_verdict }
+import ./shape { Shape }
+import ./trial_card
 import ./trio { Kind }
 
 table explanation(verdict: Verdict) -> Str {
@@ -22,12 +26,30 @@ pub view Headline(found: Diagnosis) {
   </hgroup>
 }
 
-pub view Suspects(found: Diagnosis) {
+// A trial's verdict stands beside its suspect, and changes none of the signs or figures.
+pub view Suspects(found: Diagnosis, trials: List<TrialEntry> = []) {
   <div class="suspects">
     <LengthSuspect reach={found.length}/>
-    <ShapeSuspect name="Crossings" kind={:tangled} contrast={found.crossings}/>
-    <ShapeSuspect name="Long leaps" kind={:leaping} contrast={found.leaps}/>
+    <ShapeSuspect shape={:crossings} contrast={found.crossings} trials={trials}/>
+    <ShapeSuspect shape={:leaps} contrast={found.leaps} trials={trials}/>
   </div>
+}
+
+// Just the verdicts, for a logbook that has trials and no outing.
+pub view TriedSuspects(trials: List<TrialEntry>) {
+  <div class="suspects">
+    for shape in Shape.all {
+      entry = latest_verdict(trials, shape) else continue
+      <div class="suspect"><h4>{shape.label}</h4><Ruling entry={entry}/></div>
+    }
+  </div>
+}
+
+view Ruling(entry: TrialEntry) {
+  <p class="ruling">
+    <strong>{trial_card.headline(entry.trial)}</strong>
+    " On trial, {locale.moment_date(entry.ended)}"
+  </p>
 }
 
 view LengthSuspect(reach: Reach) {
@@ -44,17 +66,19 @@ view LengthSuspect(reach: Reach) {
   </Suspect>
 }
 
-view ShapeSuspect(name: Str, kind: Kind, contrast: Contrast) {
+view ShapeSuspect(shape: Shape, contrast: Contrast, trials: List<TrialEntry>) {
+  kind = shape.twin
   (tidy, twin) = (contrast.tidy_mistakes(), contrast.twin_mistakes())
   scale = max(contrast.pairs.size, max(tidy, twin))
 
-  <Suspect name={name} evidence={contrast.sign()}>
+  <Suspect name={shape.label} evidence={contrast.sign()}>
     <p>"Mistakes on {contrast.pairs.size.with_noun("matched pair")}"</p>
     <Bar kind={:tidy} label="Tidy" part={tidy} whole={scale}>{tidy}</Bar>
     <Bar kind={kind} label={kind.label} part={twin} whole={scale}>{twin}</Bar>
     <p>
       "{kind.label} went worse in {contrast.times_worse()}, better in {contrast.times_better()}."
     </p>
+    if latest_verdict(trials, shape) is some(entry) { <Ruling entry={entry}/> }
   </Suspect>
 }
 

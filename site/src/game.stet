@@ -5,7 +5,7 @@ import widgets/dialog
 import ./climb { Climb, Direction, Taps }
 import ./cliff { Ledge }
 import ./ibex
-import ./logbook { Entry }
+import ./logbook { Entry, Finished }
 import ./progress { Bookmark, Overtaken, Progress }
 import ./round { Round }
 import ./setter
@@ -28,7 +28,7 @@ pub type Screen =
   | turnaround
   | attempt(Attempt)
   | overtaken(Direction)
-  | card(Entry)
+  | card(Finished)
   | logbook
 
 // Every change goes through `change`, which starts from what's stored, since a tab may not have
@@ -80,7 +80,7 @@ pub fn set_out() { @screen = first_screen() }
 
 pub fn open_logbook() { @screen = :logbook }
 
-pub fn open_card(entry: Entry) { @screen = :card(entry) }
+pub fn open_card(finished: Finished) { @screen = :card(finished) }
 
 // An outing goes into the logbook the moment that it's over, in case she never opens its card. If
 // there's no room, it's tried again as each tab opens.
@@ -143,7 +143,7 @@ fn begin(take next: Attempt) {
 
 // Leaves a review for whatever comes next.
 pub fn go_on() {
-  if @latest is some(entry) { open_card(entry) } else { carry_on() }
+  if @latest is some(entry) { open_card(:outing(entry)) } else { carry_on() }
 }
 
 pub live is_turning_around = @direction == :up and @underway?.direction == :down
@@ -175,7 +175,7 @@ pub action ask_to_stop() {
   now = Clock.now()
   ended = @stored.change(it => it.end(outing_number, now)) catch Overtaken(_) { return give_way() }
   log_ended_outings()
-  if ended is some(entry) { open_card(entry) } else { set_out() }
+  if ended is some(entry) { open_card(:outing(entry)) } else { set_out() }
 }
 
 fn move_phase(from: Phase, to: Phase) {

@@ -3,11 +3,12 @@ import fields
 import locale
 import extra/data_table
 import ./diagnosis
-import ./findings { Headline, Suspects }
-import ./logbook { Entry }
+import ./findings { Headline, Suspects, TriedSuspects }
+import ./logbook { Entry, Finished, TrialEntry }
 import ./outing { Outing }
 import ./climb { Direction }
 import ./spans { span_text }
+import ./trial_card
 import ./trio { Kind }
 
 // Older outings are left out of the verdict, since she may have improved.
@@ -50,26 +51,28 @@ fn span_in(outing: Outing, column: SpanColumn) -> Int {
   outing.span(column.kind, column.direction) else 0
 }
 
-pub view History(entries: List<Entry>, on.open: Entry) {
+pub view History(entries: List<Entry>, trials: List<TrialEntry>, on.open: Finished) {
   live recent = entries.last_items(outings_pooled).list()
   live found = diagnosis.diagnose(@recent.map(entry => entry.outing))
 
   if entries.is_empty() {
     <p class="empty">"Finish an outing, and its route card will be kept here."</p>
+    if not trials.is_empty() { <TriedSuspects trials={trials}/> }
+    <Trials trials={trials} on.open={on.open(:trial(value))}/>
     return
   }
 
   <Headline found={@found}/>
   <section>
-    <h3>
-      "The three suspects " <small>"Over your last {@recent.size.with_noun("outing")}"</small>
-    </h3>
-    <Suspects found={@found}/>
+    pooled = if @recent.size == 1 { "outing" } else { "{@recent.size} outings" }
+    <h3>"The three suspects " <small>"Over your last {pooled}"</small></h3>
+    <Suspects found={@found} trials={trials}/>
   </section>
   <section>
     <h3>"Your spans " <small>"Choose an outing to see its card"</small></h3>
-    <Outings entries={entries} on.open={on.open(value)}/>
+    <Outings entries={entries} on.open={on.open(:outing(value))}/>
   </section>
+  <Trials trials={trials} on.open={on.open(:trial(value))}/>
 }
 
 view Outings(entries: List<Entry>, on.open: Entry) {
@@ -89,4 +92,42 @@ view Outings(entries: List<Entry>, on.open: Entry) {
     }
   </data_table.Table>
   if @table.page_count > 1 { <data_table.Footer table={@table}/> }
+}
+
+data TrialLine { index: Int, ended: Moment, suspect: Text, verdict: Text }
+TrialLine is fields.Fields
+
+fn trial_line_for(index: Int, entry: TrialEntry) -> TrialLine {
+  TrialLine {
+    index,
+    ended: entry.ended,
+    suspect: entry.trial.suspect.label,
+    verdict: trial_card.headline(entry.trial),
+  }
+}
+
+view Trials(trials: List<TrialEntry>, on.open: TrialEntry) {
+  live lines = List.filled_by(trials.size, index => trial_line_for(index, trials[index]))
+  live columns = [
+    data_table.column("ended", "Trial"),
+    data_table.column("suspect", "Suspect"),
+    data_table.column("verdict", "Verdict"),
+  ]
+  live table = data_table.table(@lines, line => "{line.index}", @columns, default_sort: "-ended")
+
+  if trials.is_empty() { return }
+  <section id="trials">
+    <h3>"Your trials " <small>"Choose a trial to see its card"</small></h3>
+    <data_table.Table table={@table} label="Trials">
+      view cell(line, field) {
+        entry = trials.get(line.index) else return
+        if field == "ended" {
+          <button class="link" on.click={on.open(entry)}>{locale.date_time(entry.ended)}</button>
+        } else {
+          {@table.cell_text(line, field)}
+        }
+      }
+    </data_table.Table>
+    if @table.page_count > 1 { <data_table.Footer table={@table}/> }
+  </section>
 }

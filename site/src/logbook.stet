@@ -1,8 +1,11 @@
-// Her finished outings.
+// Her finished outings and trials. Each kind has its own list, so that damage to a trial can never
+// hide an outing.
 import json { Json }
 import storage
 import ./outing { Outing }
+import ./shape { Shape }
 import ./shelf { Logged, Shelf, from_text, keys_from, shelf, to_text }
+import ./trial { Trial }
 
 pub data Entry { ended: Moment, outing: Outing }
 pub Entry is Json
@@ -11,15 +14,41 @@ pub Entry is Logged {
   fn has_rounds(self) -> Bool { not @outing.rounds.is_empty() }
 }
 
-// Every key of the logbook starts with this one.
+pub data TrialEntry { ended: Moment, trial: Trial }
+pub TrialEntry is Json
+
+pub TrialEntry is Logged {
+  fn has_rounds(self) -> Bool { not @trial.pairs.is_empty() }
+}
+
+pub type Finished = outing(Entry) | trial(TrialEntry)
+
+// The last trial of this suspect that she didn't end early.
+pub fn latest_verdict(trials: [TrialEntry], suspect: Shape) -> TrialEntry? {
+  try trials.last_where(it => it.trial.suspect == suspect and it.trial.verdict() != :no_verdict)
+}
+
+// Every key of the logbook starts with the first of these.
 const logbook_key = "logbook"
+const trials_key = "logbook.trials"
 
 live saved_outings =
   storage.slot(logbook_key, Shelf<Entry> {}, from_text: from_text<Entry>, to_text: to_text<Entry>)
 
+live saved_trials = storage.slot(
+  trials_key,
+  Shelf<TrialEntry> {},
+  from_text: from_text<TrialEntry>,
+  to_text: to_text<TrialEntry>,
+)
+
 pub live outing_shelf = shelf(logbook_key, @saved_outings)
+pub live trial_shelf = shelf(trials_key, @saved_trials)
+
+pub live has_anything = @outing_shelf.has_anything or @trial_shelf.has_anything
 
 pub fn erase() {
   for key in keys_from(logbook_key) { _ = Storage.set(:local, key, none) }
   @outing_shelf.clear()
+  @trial_shelf.clear()
 }

@@ -4,7 +4,7 @@ import ./player { fall_three_times }
 
 with test_tabs
 
-fn stored_as(outings: [Text]) -> Text { "\{\"entries\":[{outings.join(",")}]}" }
+pub fn stored_as(outings: [Text]) -> Text { "\{\"entries\":[{outings.join(",")}]}" }
 
 fn three_outings() -> List<Text> {
   [4, 5, 6].map(span => json.encode(entry_with(span, span, span, span)))
@@ -28,21 +28,21 @@ fn log_another(tab: BrowserTab) {
   tab.click("Logbook")
 }
 
-fn erase_in(tab: BrowserTab) {
+pub fn erase_in(tab: BrowserTab) {
   tab.click("Erase logbook")
   tab.click("Erase")
 }
 
 fn listed(tab: BrowserTab) -> Int { tab.count(css("tbody button")) }
 
-fn notices(tab: BrowserTab) -> List<Text> { tab.texts(css(".paper .alert")) }
+pub fn notices(tab: BrowserTab) -> List<Text> { tab.texts(css(".paper .alert")) }
 
-fn all_stored(tab: BrowserTab) -> Text {
+pub fn all_stored(tab: BrowserTab) -> Text {
   tab.stored_keys(:local).filter_map(key => tab.stored(:local, key)).join("\n")
 }
 
 // Changes the first `word` in the text.
-fn misspell(text: Str, word: Str, typo: Str) -> Text {
+pub fn misspell(text: Str, word: Str, typo: Str) -> Text {
   (before, some(after)) = text.cut_text(word) else panic("the text has no {word}")
   "{before}{typo}{after}"
 }

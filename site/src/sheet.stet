@@ -1,4 +1,4 @@
-// The sheets of paper that cover the cliff: a route card, and the logbook.
+// The sheets of paper that cover the cliff: an outing's or a trial's card, and the logbook.
 import icons { Icon }
 import locale
 import widgets/dialog
@@ -6,7 +6,8 @@ import widgets/toasts
 import ./card { Card }
 import ./game
 import ./history { History }
-import ./logbook { Entry }
+import ./logbook { Entry, TrialEntry }
+import ./trial_card { TrialCard }
 
 pub view CardSheet(entry: Entry) {
   <Paper label="Route card">
@@ -18,15 +19,28 @@ pub view CardSheet(entry: Entry) {
       } else {
         <button class="primary" on.click={game.set_out()}>"Back to the cliff"</button>
       }
-      <button on.click={await share(entry)}>
-        <Icon name={icons.clipboard_copy}/>"Copy as text"
-      </button>
+      <CopyButton text={card.as_text(entry.outing)}/>
     </footer>
   </Paper>
 }
 
-fn share(entry: Entry) {
-  if await Clipboard.write(card.as_text(entry.outing)) {
+pub view TrialSheet(entry: TrialEntry) {
+  <Paper label="Trial card">
+    <p class="eyebrow">"Trial of {entry.trial.suspect.noun} · {locale.moment_date(entry.ended)}"</p>
+    <TrialCard trial={entry.trial}/>
+    <footer>
+      <button class="primary" on.click={game.set_out()}>"Back to the cliff"</button>
+      <CopyButton text={trial_card.as_text(entry.trial)}/>
+    </footer>
+  </Paper>
+}
+
+view CopyButton(text: Str) {
+  <button on.click={await share(text)}><Icon name={icons.clipboard_copy}/>"Copy as text"</button>
+}
+
+fn share(text: Str) {
+  if await Clipboard.write(text) {
     toasts.show("Your card is ready to paste.", kind: :success)
   } else {
     toasts.show("This browser wouldn't copy it.", kind: :error)
@@ -37,10 +51,14 @@ pub view LogbookSheet() {
   <Paper label="Your logbook">
     <p class="eyebrow">"Your logbook"</p>
     <Damage/>
-    <History entries={logbook.outing_shelf.entries} on.open={game.open_card(value)}/>
+    <History
+      entries={logbook.outing_shelf.entries}
+      trials={logbook.trial_shelf.entries}
+      on.open={game.open_card(value)}
+    />
     <footer>
       <button class="primary" on.click={game.set_out()}>"Back to the cliff"</button>
-      if logbook.outing_shelf.has_anything {
+      if logbook.has_anything {
         <button class="ghost" on.click={await ask_to_erase()}>"Erase logbook"</button>
       }
     </footer>
@@ -49,24 +67,35 @@ pub view LogbookSheet() {
 
 view Damage() {
   if logbook.outing_shelf.has_unreadable_text {
-    part = if logbook.outing_shelf.entries.is_empty() {
+    part = if not logbook.outing_shelf.entries.is_empty() {
+      "An older part of the logbook"
+    } else if logbook.trial_shelf.entries.is_empty() {
       "The logbook"
     } else {
-      "An older part of the logbook"
+      "The outings in the logbook"
     }
-    <p class="alert warning">"{part} couldn't be read."</p>
+
+    <Unread what={part}/>
   }
 
-  if logbook.outing_shelf.damaged_count > 0 {
-    <p class="alert warning">
-      "{logbook.outing_shelf.damaged_count.with_noun("outing")} couldn't be read."
-    </p>
+  if logbook.trial_shelf.has_unreadable_text {
+    part = if logbook.trial_shelf.entries.is_empty() { "The trials" } else { "Some older trials" }
+    <Unread what="{part} in the logbook"/>
   }
+
+  (outings, trials) = (logbook.outing_shelf.damaged_count, logbook.trial_shelf.damaged_count)
+
+  if outings > 0 { <Unread what={outings.with_noun("outing")}/> }
+  if trials > 0 { <Unread what={trials.with_noun("trial")}/> }
+}
+
+view Unread(what: Str) {
+  <p class="alert warning">"{what} couldn't be read."</p>
 }
 
 fn ask_to_erase() {
   if await dialog.confirm(
-    "Erase every outing in your logbook?",
+    "Erase every outing and trial in your logbook?",
     accept: "Erase",
     is_destructive: true,
   ) {
