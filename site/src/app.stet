@@ -8,15 +8,18 @@ import ./logbook
 import ./outing
 import ./scene { Scene }
 import ./sheet { CardSheet, LogbookSheet, TrialSheet }
+import ./trial
 
 // The logbook is only ever erased after she has said yes.
 claim before logbook.erase() { dialog.confirm returned true }
 
-// Nor is an outing cut short without a yes.
+// Nor is an outing or a trial cut short without a yes.
 claim before outing.Outing.stop_early() { dialog.confirm returned true }
+claim before trial.Trial.stop_early() { dialog.confirm returned true }
 
-// Only finishing a climb adds an answer to an outing.
+// Only finishing a climb adds an answer to either.
 claim never uses outing.Outing.record except [game.finish]
+claim never uses trial.Trial.record except [game.finish]
 
 view Page() {
   <div class="world" class.evening={game.direction == :down} on.keydown={keys.press(event)}>

@@ -5,7 +5,7 @@ import widgets/dialog
 import ./climb { Climb, Direction, Taps }
 import ./cliff { Ledge }
 import ./ibex
-import ./logbook { Entry, Finished }
+import ./logbook { Finished }
 import ./progress { Bookmark, Overtaken, Progress }
 import ./round { Round }
 import ./setter
@@ -34,15 +34,15 @@ pub type Screen =
 // Every change goes through `change`, which starts from what's stored, since a tab may not have
 // heard what another has done.
 live stored = storage.slot("outing", Progress(), on.outside_change: notice_other_tab())
-pub live underway: Round? = @stored.value.outing?.underway
+pub live underway: Round? = @stored.value.underway()
 
 pub var screen = first_screen()
 
 // Where the outing stood for this tab's latest attempt, unless that was practice.
 var bookmark: Bookmark? = none
 
-// The outing that her latest answer ended, if it did.
-pub var latest: Entry? = none
+// The outing or trial that her latest answer ended, if it did.
+pub var latest: Finished? = none
 
 pub live attempt: Attempt? = if @screen is :attempt(current) { current } else { none }
 pub live phase: Phase? = @attempt?.phase
@@ -82,19 +82,23 @@ pub fn open_logbook() { @screen = :logbook }
 
 pub fn open_card(finished: Finished) { @screen = :card(finished) }
 
-// An outing goes into the logbook the moment that it's over, in case she never opens its card. If
-// there's no room, it's tried again as each tab opens.
-fn log_ended_outings() {
+// An outing or a trial goes into the logbook the moment that it's over, in case she never opens its
+// card. If there's no room, it's tried again as each tab opens.
+fn log_finished() {
   for entry in copy @stored.value.unlogged {
-    if logbook.outing_shelf.add(entry) { @stored.change(it => it.forget([entry])) }
+    if logbook.outing_shelf.add(entry) { @stored.change(it => it.forget([entry], [])) }
+  }
+
+  for entry in copy @stored.value.unlogged_trials {
+    if logbook.trial_shelf.add(entry) { @stored.change(it => it.forget([], [entry])) }
   }
 }
 
-task log_leftovers { log_ended_outings() }
+task log_leftovers { log_finished() }
 
 pub fn erase_logbook() {
   logbook.erase()
-  @stored.change(it => it.forget(copy it.unlogged))
+  @stored.change(it => it.forget(copy it.unlogged, copy it.unlogged_trials))
 }
 
 fn notice_other_tab() {
@@ -143,7 +147,7 @@ fn begin(take next: Attempt) {
 
 // Leaves a review for whatever comes next.
 pub fn go_on() {
-  if @latest is some(entry) { open_card(:outing(entry)) } else { carry_on() }
+  if @latest is some(entry) { open_card(entry) } else { carry_on() }
 }
 
 pub live is_turning_around = @direction == :up and @underway?.direction == :down
@@ -174,8 +178,8 @@ pub action ask_to_stop() {
 
   now = Clock.now()
   ended = @stored.change(it => it.end(outing_number, now)) catch Overtaken(_) { return give_way() }
-  log_ended_outings()
-  if ended is some(entry) { open_card(:outing(entry)) } else { set_out() }
+  log_finished()
+  if ended is some(entry) { open_card(entry) } else { set_out() }
 }
 
 fn move_phase(from: Phase, to: Phase) {
@@ -226,7 +230,7 @@ pub fn finish() {
 fn record(bookmark: Bookmark, taps: Taps) {
   (seed, now) = (new_seed(), Clock.now())
   @latest = @stored.change(it => it.answer(bookmark, taps, seed, now))
-  log_ended_outings()
+  log_finished()
 }
 
 task show_route {

@@ -118,7 +118,7 @@ test "a damaged save gives a fresh start" {
   expect stage(tab) == "Going up · 4 ledges · Route 1 of 3"
 }
 
-data SavedLogbook { entries: List<Entry> }
+data SavedLogbook { entries: List<logbook.Entry> }
 SavedLogbook is Json
 
 // Each of these is wrong in its own way, so an answer that's altered or misfiled would show.

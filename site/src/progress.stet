@@ -1,13 +1,15 @@
-// The browser's one unfinished outing. Any tab may move it on, so a tab that has a route in hand
-// keeps a bookmark, and is refused if that's out of date.
+// The browser's one unfinished outing or trial. Any tab may move it on, so a tab that has a route
+// in hand keeps a bookmark, and is refused if that's out of date.
 import json { Json }
 import random
 import ./climb { Taps }
-import ./logbook { Entry }
+import ./logbook { Entry, Finished, TrialEntry }
 import ./outing { Outing }
-import ./round { Round, has_gained }
+import ./round { Round, Stage, has_gained }
+import ./shape { Shape }
+import ./trial { Trial, first_length }
 
-// Another tab has moved the outing on, or ended it.
+// Another tab has started an outing or a trial, moved it on, or ended it.
 pub data Overtaken {}
 
 // Once the ibex has left the meadow, this has the number of that showing of the round's next route.
@@ -15,25 +17,33 @@ pub data Bookmark { round: Round, showing: Int? }
 
 pub type Progress {
   pub readonly outing: Outing? = none,
+  pub readonly trial: Trial? = none,
 
-  // This tells an outing from the next, which another tab may have begun.
+  // This tells an outing or a trial from the next, which another tab may have begun.
   pub readonly outing_number: Int = 0,
 
   // How many routes have been shown, and whether the last of them is still to be answered.
   showings: Int = 0,
   owes_answer: Bool = false,
 
-  // An outing that's over waits here until the logbook has saved it.
+  // An outing or a trial that's over waits here until the logbook has saved it.
   pub readonly unlogged: List<Entry> = [],
+  pub readonly unlogged_trials: List<TrialEntry> = [],
 }
   claim if @outing is some(current) { not current.is_over() }
+  claim if @trial is some(current) { not current.is_over() and @outing is none }
 
 pub Progress is Json
 
 pub fn Progress.new() -> Progress { Progress {} }
 
+// The round or the pair that she's on.
+pub fn Progress.underway(self) -> Round? {
+  if @trial is some(current) { current.underway } else { @outing?.underway }
+}
+
 pub fn Progress.bookmark(self) -> Bookmark? {
-  Bookmark { round: try @outing?.underway, showing: if @owes_answer { @showings } else { none } }
+  Bookmark { round: try @underway(), showing: if @owes_answer { @showings } else { none } }
 }
 
 // The rounds that the logbook has yet to be given.
@@ -41,11 +51,39 @@ spec fn Progress.finished_rounds(self) -> List<Round> {
   @unlogged.flat_map(entry => entry.outing.rounds) + (@outing?.rounds else [])
 }
 
-// Makes sure that a route is due which she hasn't seen, on a new outing if none is underway.
+// And the pairs.
+spec fn Progress.finished_pairs(self) -> List<Round> {
+  @unlogged_trials.flat_map(entry => entry.trial.pairs) + (@trial?.pairs else [])
+}
+
+// Begins a trial that follows up this outing, unless something is unfinished.
+pub fn Progress.start_trial(edit self, suspect: Shape, followed: Outing, seed: Int) {
+  claim succeeds == (old @outing is none and old @trial is none)
+  claim if fails {
+    identical(self, old self)
+  } else {
+    @bookmark() is some(first)
+      and first.showing is none
+      and first.round.stage() == Stage { direction: :up, length: first_length(followed), suspect }
+      and @outing_number > old @outing_number
+  }
+
+  claim @finished_rounds() == old @finished_rounds() and @finished_pairs() == old @finished_pairs()
+  claim @showings == old @showings
+
+  if @underway() is not none { fail Overtaken {} }
+  var rng = random.new(seed)
+  @trial = Trial(suspect, followed, edit rng)
+  @outing_number += 1
+  @owes_answer = false
+}
+
+// Makes sure that a route is due which she hasn't seen, on a new outing if nothing is underway.
 // Returns true if the round had to start over for that.
 pub fn Progress.carry_on(edit self, seed: Int) -> Bool {
   claim @bookmark() is some(next) and next.showing is none
   claim @finished_rounds() == old @finished_rounds() and @showings == old @showings
+  claim @finished_pairs() == old @finished_pairs()
   claim result == (old @bookmark()?.showing is not none)
   claim if old @bookmark() is some(earlier) {
     if result {
@@ -61,7 +99,9 @@ pub fn Progress.carry_on(edit self, seed: Int) -> Bool {
 
   var rng = random.new(seed)
   starts_over = @bookmark()?.showing is not none
-  if edit @outing is some(outing) {
+  if edit @trial is some(trial) {
+    if starts_over { trial.start_over(edit rng) }
+  } else if edit @outing is some(outing) {
     if starts_over { outing.start_over(edit rng) }
   } else {
     @outing = Outing(edit rng)
@@ -82,6 +122,7 @@ pub fn Progress.show(edit self, bookmark: Bookmark) -> Bookmark {
   }
 
   claim @outing == old @outing and @unlogged == old @unlogged
+  claim @trial == old @trial and @unlogged_trials == old @unlogged_trials
 
   if @bookmark() != bookmark or @owes_answer { fail Overtaken {} }
   @showings += 1
@@ -89,20 +130,20 @@ pub fn Progress.show(edit self, bookmark: Bookmark) -> Bookmark {
   Bookmark { ..bookmark, showing: @showings }
 }
 
-// Scores her answer to the bookmark's route, and gives the outing's entry if that has ended it.
+// Scores her answer to the bookmark's route, and gives the outing or trial if that has ended it.
 pub fn Progress.answer(
   edit self,
   bookmark: Bookmark,
   take taps: Taps,
   seed: Int,
   now: Moment,
-) -> Entry? {
+) -> Finished? {
   claim succeeds == (old @bookmark() == bookmark and bookmark.showing is not none)
   claim if fails { identical(self, old self) } else { @bookmark()?.showing is none }
   claim @showings == old @showings
 
   // The answer goes against the bookmark's route, and no finished round is lost or repeated.
-  claim if succeeds {
+  claim if succeeds and old @trial is none {
     if bookmark.round.answers.size + 1 == bookmark.round.order.size {
       @finished_rounds().last() is some(last)
         and has_gained(last, bookmark.round, taps)
@@ -114,26 +155,72 @@ pub fn Progress.answer(
     }
   }
 
+  // Nor is a finished pair.
+  claim if succeeds and old @trial is not none {
+    if bookmark.round.answers.size + 1 == bookmark.round.order.size {
+      @finished_pairs().last() is some(last)
+        and has_gained(last, bookmark.round, taps)
+        and @finished_pairs() == old @finished_pairs() + [last]
+    } else {
+      @finished_pairs() == old @finished_pairs()
+        and @trial?.underway is some(later)
+        and has_gained(later, bookmark.round, taps)
+    }
+  }
+
+  // An answer in a trial never counts toward an outing, or the other way around.
+  claim if old @trial is none {
+    @finished_pairs() == old @finished_pairs()
+  } else {
+    @outing is none and @unlogged == old @unlogged
+  }
+
   if @bookmark() != bookmark or not @owes_answer { fail Overtaken {} }
-  var outing = @outing else fail Overtaken {}
   var rng = random.new(seed)
+  if @trial is some(current) {
+    var trial = current
+    trial.record(taps, edit rng)
+    return @keep_trial(trial, now)
+  }
+
+  var outing = @outing else fail Overtaken {}
   outing.record(taps, edit rng)
   @keep(outing, now)
 }
 
-// Ends the outing early, and gives its entry if it earned one.
-pub fn Progress.end(edit self, outing_number: Int, now: Moment) -> Entry? {
-  claim succeeds == (old @outing is not none and old @outing_number == outing_number)
-  claim if fails { identical(self, old self) } else { @outing is none }
-  claim @finished_rounds() == old @finished_rounds()
+// Ends the outing or trial early, and gives its entry if it earned one.
+pub fn Progress.end(edit self, outing_number: Int, now: Moment) -> Finished? {
+  claim succeeds == (old @underway() is not none and old @outing_number == outing_number)
+  claim if fails { identical(self, old self) } else { @outing is none and @trial is none }
+  claim @finished_rounds() == old @finished_rounds() and @finished_pairs() == old @finished_pairs()
+
+  // A trial that she ends has no verdict, and is logged exactly when it has a whole pair.
+  claim if succeeds and old @trial is some(ended) {
+    if result is some(:trial(entry)) {
+      entry.trial.verdict() == :no_verdict
+        and not ended.pairs.is_empty()
+        and entry.trial.pairs == ended.pairs
+        and @unlogged_trials == old @unlogged_trials + [entry]
+    } else {
+      ended.pairs.is_empty() and @unlogged_trials == old @unlogged_trials
+    }
+  }
 
   if @outing_number != outing_number { fail Overtaken {} }
+  if @trial is some(current) {
+    var trial = current
+    trial.stop_early()
+    return @keep_trial(trial, now)
+  }
+
   var outing = @outing else fail Overtaken {}
   outing.stop_early()
   @keep(outing, now)
 }
 
-fn Progress.keep(edit self, take outing: Outing, now: Moment) -> Entry? {
+fn Progress.keep(edit self, take outing: Outing, now: Moment) -> Finished? {
+  proved require @trial is none
+
   @owes_answer = false
   if not outing.is_over() {
     @outing = outing
@@ -144,11 +231,28 @@ fn Progress.keep(edit self, take outing: Outing, now: Moment) -> Entry? {
   if outing.rounds.is_empty() { return none }
   entry = Entry { ended: now, outing }
   @unlogged.push(entry)
-  entry
+  :outing(entry)
 }
 
-pub fn Progress.forget(edit self, entries: [Entry]) {
-  claim @outing == old @outing and @bookmark() == old @bookmark()
+fn Progress.keep_trial(edit self, take trial: Trial, now: Moment) -> Finished? {
+  proved require @outing is none
+
+  @owes_answer = false
+  if not trial.is_over() {
+    @trial = trial
+    return none
+  }
+
+  @trial = none
+  if trial.pairs.is_empty() { return none }
+  entry = TrialEntry { ended: now, trial }
+  @unlogged_trials.push(entry)
+  :trial(entry)
+}
+
+pub fn Progress.forget(edit self, entries: [Entry], trials: [TrialEntry]) {
+  claim @outing == old @outing and @trial == old @trial and @bookmark() == old @bookmark()
 
   @unlogged.retain(entry => not entries.has(entry))
+  @unlogged_trials.retain(entry => not trials.has(entry))
 }
