@@ -2,6 +2,7 @@
 import ./climb { Direction }
 import ./diagnosis
 import ./findings { Headline, Suspects }
+import ./offer { TrialOffer }
 import ./outing { Outing }
 import ./round { Round, kinds_for }
 import ./sketch { Thumbnail }
@@ -22,6 +23,7 @@ pub view Card(outing: Outing) {
     <h3>"The three suspects"</h3>
     <Suspects found={@found}/>
   </section>
+  <TrialOffer outing={outing}/>
   for direction in Direction.all {
     if outing.has_tried(direction) {
       <section id="routes-{direction.name}">

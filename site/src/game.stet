@@ -6,10 +6,13 @@ import ./climb { Climb, Direction, Taps }
 import ./cliff { Ledge }
 import ./ibex
 import ./logbook { Finished }
+import ./outing { Outing }
 import ./progress { Bookmark, Overtaken, Progress }
 import ./round { Round }
 import ./setter
+import ./shape { Shape }
 import ./sound
+import ./trial { Trial }
 import ./trio { Kind }
 
 // This is long enough to see her top out or fall.
@@ -20,14 +23,34 @@ pub type Cause = hiding | dialog | leaving
 
 pub type Phase = watching | interrupted | starting_over(Cause) | climbing | finishing | reviewing
 
+// What she may have underway, and what that's a series of.
+pub table Venture | part: Str {
+  outing          | "round"
+  trial           | "pair"
+}
+
 // A practice climb has no kind, and isn't scored.
-pub data Attempt { climb: Climb, kind: Kind?, title: Text, phase: Phase = :watching }
+pub data Attempt {
+  climb: Climb,
+  kind: Kind?,
+  title: Text,
+  phase: Phase = :watching,
+
+  // These are only for a trial. Once her answer has finished a pair, the second is how the trial
+  // then stood, whatever another tab goes on to do.
+  pair_number: Int? = none,
+  trial_so_far: Trial? = none,
+}
+
+pub fn Attempt.venture(self) -> Venture {
+  if @pair_number is none { :outing } else { :trial }
+}
 
 pub type Screen =
   | welcome
   | turnaround
   | attempt(Attempt)
-  | overtaken(Direction)
+  | overtaken(Venture, Direction)
   | card(Finished)
   | logbook
 
@@ -35,10 +58,19 @@ pub type Screen =
 // heard what another has done.
 live stored = storage.slot("outing", Progress(), on.outside_change: notice_other_tab())
 pub live underway: Round? = @stored.value.underway()
+pub live trial: Trial? = @stored.value.trial
+
+pub live venture: Venture? = if @trial is not none {
+  :trial
+} else if @underway is not none {
+  :outing
+} else {
+  none
+}
 
 pub var screen = first_screen()
 
-// Where the outing stood for this tab's latest attempt, unless that was practice.
+// Where the outing or trial stood for this tab's latest attempt, unless that was practice.
 var bookmark: Bookmark? = none
 
 // The outing or trial that her latest answer ended, if it did.
@@ -50,7 +82,7 @@ pub live phase: Phase? = @attempt?.phase
 pub live direction: Direction = match @screen {
   :attempt(current) => current.climb.direction
   :turnaround => :down
-  :overtaken(last_direction) => last_direction
+  :overtaken(_, last_direction) => last_direction
   :welcome | :card(_) | :logbook => :up
 }
 
@@ -107,7 +139,11 @@ fn notice_other_tab() {
   if @bookmark is not none and @stored.value.bookmark() != @bookmark { give_way() }
 }
 
-fn give_way() { @screen = :overtaken(@direction) }
+fn give_way() {
+  if @attempt is some(current) { give_way_in(current.venture()) }
+}
+
+fn give_way_in(overtaken: Venture) { @screen = :overtaken(overtaken, @direction) }
 
 pub fn practice() {
   var rng = new_rng()
@@ -116,8 +152,15 @@ pub fn practice() {
   begin(Attempt { climb, kind: none, title: "Practice" })
 }
 
-// Shows the outing's next route, and sets out on a new outing if none is underway. If a route was
-// left unanswered, she's first told that the round starts over.
+// If another tab has started something meanwhile, she stays where she is, and is offered that.
+pub fn start_trial(suspect: Shape, followed: Outing) {
+  seed = new_seed()
+  @stored.change(it => it.start_trial(suspect, followed, seed)) catch Overtaken(_) { return }
+  start_climb()
+}
+
+// Shows the next route, and sets out on a new outing if nothing is underway. If a route was left
+// unanswered, she's first told that the round starts over.
 pub fn start_climb() {
   if begin_next_route() { move_phase(:watching, :starting_over(:leaving)) }
 }
@@ -134,7 +177,8 @@ fn begin_next_route() -> Bool {
   round = @underway else panic("carrying on leaves a round underway")
   climb = round.next_climb() else panic("a round that's underway has a next route")
   title = title_in(round, round.answers.size + 1)
-  begin(Attempt { climb, kind: round.next_kind(), title })
+  pair_number = @trial.map(current => current.pairs.size + 1)
+  begin(Attempt { climb, kind: round.next_kind(), title, pair_number })
   starts_over
 }
 
@@ -160,16 +204,11 @@ pub action ask_to_stop() {
   skip if running
 
   interrupt(:dialog)
+  ending = copy @venture else return
   outing_number = copy @stored.value.outing_number
-  detail = if @stored.value.outing?.rounds.size == 0 {
-    "You haven't finished a round, so there will be no route card."
-  } else {
-    "Your route card will cover the rounds that you've finished."
-  }
-
   if not await dialog.confirm(
-    "End this outing?",
-    detail: detail,
+    "End this {ending.name}?",
+    detail: cost_of_ending(@stored.value),
     accept: "End it",
     decline: "Keep climbing",
   ) {
@@ -177,9 +216,21 @@ pub action ask_to_stop() {
   }
 
   now = Clock.now()
-  ended = @stored.change(it => it.end(outing_number, now)) catch Overtaken(_) { return give_way() }
+  ended = @stored.change(it => it.end(outing_number, now)) catch Overtaken(_) {
+    return give_way_in(ending)
+  }
+
   log_finished()
   if ended is some(entry) { open_card(entry) } else { set_out() }
+}
+
+fn cost_of_ending(progress: Progress) -> Text {
+  match (progress.trial?.pairs.size, progress.outing?.rounds.size) {
+    (some(0), _) => "You haven't finished a pair, so there will be no card."
+    (some(_), _) => "There will be no verdict. Your card will cover the pairs that you've finished."
+    (_, some(0)) => "You haven't finished a round, so there will be no route card."
+    else => "Your route card will cover the rounds that you've finished."
+  }
 }
 
 fn move_phase(from: Phase, to: Phase) {
@@ -230,6 +281,11 @@ pub fn finish() {
 fn record(bookmark: Bookmark, taps: Taps) {
   (seed, now) = (new_seed(), Clock.now())
   @latest = @stored.change(it => it.answer(bookmark, taps, seed, now))
+  answered = if @latest is some(:trial(entry)) { some(entry.trial) } else { copy @trial }
+  if edit @screen is :attempt(current) and answered?.pairs.size == current.pair_number {
+    current.trial_so_far = answered
+  }
+
   log_finished()
 }
 
@@ -250,7 +306,7 @@ fn spend_look() {
 }
 
 task call_ibex_back {
-  run while @phase is some(:interrupted | :starting_over(_)) or @screen is :overtaken(_)
+  run while @phase is some(:interrupted | :starting_over(_)) or @screen is :overtaken(_, _)
 
   ibex.wait_in_meadow()
 }

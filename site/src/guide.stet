@@ -1,7 +1,7 @@
 // The panel beside the cliff, which says what to do next.
 import icons { Icon }
 import ./climb { Climb, most_taps }
-import ./game { Attempt, Cause }
+import ./game { Attempt, Cause, Venture }
 import ./review { Review }
 
 pub view Guide() {
@@ -10,7 +10,7 @@ pub view Guide() {
       :welcome => <Welcome/>
       :turnaround => <Turnaround/>
       :attempt(attempt) => <Stage attempt={attempt}/>
-      :overtaken(_) => <Overtaken/>
+      :overtaken(venture, _) => <Overtaken venture={venture}/>
       :card(_) | :logbook => {}
     }
   </section>
@@ -21,9 +21,13 @@ view Welcome() {
   <p>
     "Watch the ibex stroll up the cliff. Then tap the same ledges, in the same order, from memory."
   </p>
-  <p class="wide-only">
-    "Some routes are tidy, some cross themselves, and some take long leaps. They grow as you improve, and after five or ten minutes your route card shows what throws you."
-  </p>
+  if game.trial is some(trial) {
+    <p>"Your trial of {trial.suspect.noun} is unfinished, at pair {trial.pairs.size + 1}."</p>
+  } else {
+    <p class="wide-only">
+      "Some routes are tidy, some cross themselves, and some take long leaps. They grow as you improve, and after five or ten minutes your route card shows what throws you."
+    </p>
+  }
   <footer>
     <button autofocus class="primary" on.click={game.start_climb()}>
       if game.underway is none { "Start climbing" } else { "Carry on" }
@@ -45,28 +49,25 @@ view Turnaround() {
   </footer>
 }
 
-view Overtaken() {
-  is_over = game.underway is none
-
-  <h2>
-    if is_over { "Your outing has ended" } else { "Your outing has moved on" }
-  </h2>
+view Overtaken(venture: Venture) {
+  <h2>"Your {venture.name} has {if game.venture == venture { "moved on" } else { "ended" }}"</h2>
   <p>"That happened in another tab, so an answer here isn't scored."</p>
   <footer>
     <button autofocus class="primary" on.click={game.carry_on()}>
-      if is_over { "Start climbing" } else { "Carry on" }
+      if game.underway is none { "Start climbing" } else { "Carry on" }
     </button>
   </footer>
 }
 
 view Stage(attempt: Attempt) {
   climb = attempt.climb
+  place = attempt.pair_number.map(number => "Pair {number}") else climb.direction.label
 
-  <p class="eyebrow">"{climb.direction.label} · {climb.route.size()} ledges · {attempt.title}"</p>
+  <p class="eyebrow">"{place} · {climb.route.size()} ledges · {attempt.title}"</p>
   match attempt.phase {
     :watching => <Watching climb={climb}/>
     :interrupted => <Interrupted/>
-    :starting_over(cause) => <StartingOver cause={cause}/>
+    :starting_over(cause) => <StartingOver venture={attempt.venture()} cause={cause}/>
     :climbing => <Climbing climb={climb}/>
     :finishing => <h2>
       if climb.is_clean() { "Made it!" } else { "Whoa!" }
@@ -99,8 +100,8 @@ table reason(cause: Cause) -> Str {
   :leaving => "You left a route unanswered, by a reload or for another tab."
 }
 
-view StartingOver(cause: Cause) {
-  <h2>"The round starts over"</h2>
+view StartingOver(venture: Venture, cause: Cause) {
+  <h2>"The {venture.part} starts over"</h2>
   <p role="alert">"{reason(cause)} Each route gets one look, so you'll have new ones."</p>
   <footer>
     <button autofocus class="primary" on.click={game.start_over()}>"Watch a new route"</button>

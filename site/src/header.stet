@@ -14,9 +14,9 @@ pub view Header() {
 
   <header>
     <h1>"Follow the Ibex"</h1>
-    if game.underway is not none {
-      <button class="ghost" aria-label="End outing" on.click={game.ask_to_stop()}>
-        <Icon name={icons.flag}/><span class="wide-only">"End outing"</span>
+    if game.venture is some(venture) {
+      <button class="ghost" aria-label="End {venture.name}" on.click={game.ask_to_stop()}>
+        <Icon name={icons.flag}/><span class="wide-only">"End {venture.name}"</span>
       </button>
     }
     if game.attempt is none and game.screen != :logbook {

@@ -3,6 +3,7 @@
 .measures span { white-space: nowrap }
 .measures { color: var(--muted-foreground); font-size: 0.875rem }
 .measures strong { display: block; color: var(--kind); font-size: 1rem }
+.standing { font-size: 0.9rem; font-weight: 600 }
 .slips { margin: 0; padding: 0; list-style: none; font-size: 0.9rem }
 .slips li { margin: 0 }
 .key { color: var(--primary-text); font-size: 0.8rem }

@@ -5,6 +5,7 @@ import ./game { Attempt }
 import ./route { Route }
 import ./sketch { Sketch }
 import ./slips
+import ./trial { Trial }
 
 const most_slips_listed = 3
 
@@ -14,6 +15,7 @@ pub view Review(attempt: Attempt) {
   <h2>
     if mistakes == 0 { "A clean climb" } else { {mistakes.with_noun("mistake")} }
   </h2>
+  if attempt.trial_so_far is some(trial) { <Standing trial={trial}/> }
   <div class="review kind-{attempt.kind?.name else "tidy"}">
     <Sketch climb={attempt.climb}/>
     <div class="notes">
@@ -32,6 +34,13 @@ pub view Review(attempt: Attempt) {
       <button autofocus class="primary" on.click={game.go_on()}>{next_label()}</button>
     }
   </footer>
+}
+
+view Standing(trial: Trial) {
+  score = trial.score()
+  (worse, better) = (score.times_worse().with_noun("time"), score.times_better().with_noun("time"))
+
+  <p class="standing">"{trial.suspect.twin.label} has gone worse {worse} and better {better}."</p>
 }
 
 view Slips(climb: Climb) {
@@ -58,10 +67,12 @@ view Measures(route: Route) {
 }
 
 fn next_label() -> Text {
-  if game.latest is not none { return "See your route card" }
+  if game.latest is some(:outing(_)) { return "See your route card" }
+  if game.latest is some(:trial(_)) { return "See your trial card" }
 
-  // Another tab may have ended the outing.
+  // Another tab may have ended the outing or trial.
   round = game.underway else return "Start climbing"
   if game.is_turning_around { return "Turn around" }
-  if round.answers.is_empty() { "On to {round.routes.length()} ledges" } else { "Next route" }
+  if not round.answers.is_empty() { return "Next route" }
+  if game.venture == :trial { "Next pair" } else { "On to {round.routes.length()} ledges" }
 }
