@@ -15,13 +15,25 @@ table explanation(verdict: Verdict) -> Str {
   :undecided           => "Your falls don't point to any one cause yet. More climbing may settle it."
 }
 
+// Length can't be put on trial.
+fn next_step(found: Diagnosis) -> Text {
+  match (found.crossings.sign(), found.leaps.sign()) {
+    (some(:hint), some(:hint)) => "put crossings or long leaps on trial"
+    (some(:hint), _) => "put crossings on trial"
+    (_, some(:hint)) => "put long leaps on trial"
+    else => "climb again"
+  }
+}
+
 pub view Headline(found: Diagnosis) {
   <hgroup class="headline">
     <h2>{found.verdict().headline}</h2>
     <p>
       {explanation(found.verdict())}
       if found.blames_length_too() { " Length plays its part too." }
-      if found.is_tentative() { " That could still be luck, so climb again to be surer." }
+      if found.is_tentative() {
+        " That could still be luck, so {next_step(found)} to be surer."
+      }
     </p>
   </hgroup>
 }

@@ -44,6 +44,21 @@ test "each verdict is put in its own words, over the signs that it rests on" {
   expect tab.texts(css(".badge")).join(", ") == signs.join(", ")
 }
 
+test "the caveat points to the trial of just the shapes that have a weak sign" {
+  ((tidy, tangled, leaping), advice) = each(
+    ((7, 6, 7), "put crossings on trial"),
+    ((7, 7, 5), "put long leaps on trial"),
+    ((7, 5, 5), "put long leaps on trial"),
+    ((7, 6, 5), "put crossings or long leaps on trial"),
+    ((9, 9, 9), "climb again"),
+  )
+  tab = open_logbook([entry_with(1, tidy, tangled, leaping)])
+  if each(false, true) { tab.click(css("tbody button")) }
+
+  expect tab.has_text(css(".headline"), "That could still be luck, so {advice} to be surer.")
+  expect tab.texts(css(".offer button")) == ["Put crossings on trial", "Put long leaps on trial"]
+}
+
 test "a copy of an unsure card says that it's unsure" {
   tab = open_logbook([entry_with(1, 7, 6, 7)])
   tab.click(css("tbody button"))

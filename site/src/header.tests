@@ -8,6 +8,7 @@ test "the ibex waits while she reads the help" {
   press_on(tab)
   tab.click("How it works")
   expect tab.texts(css(".examples strong")) == ["Tidy", "Tangled", "Leaping"]
+  expect tab.has_text(css(".help"), "you can put crossings or long leaps on trial")
   wait(1m)
   tab.click("Got it")
 

@@ -5,6 +5,7 @@ import widgets/shortcuts
 import ./keys
 import ./setter
 import ./sketch { Thumbnail }
+import ./trial { lead_to_convict, most_pairs, times_better_to_clear }
 import ./trio { Kind, Trio }
 
 const example = example_trio()
@@ -40,6 +41,9 @@ pub view Help(on.close) {
       </p>
       <p>
         "Your answer is lined up with the route before it's marked. A skipped ledge is one mistake, and so is an extra one, a wrong one, or a swap of two neighbors."
+      </p>
+      <p>
+        "After an outing, you can put crossings or long leaps on trial. You climb pairs at your own level, each a tidy route and its twin. The shape is blamed once the twin has gone worse {lead_to_convict} more times than it has gone better. There's no case if it goes better {times_better_to_clear} times, or can't get that lead within {most_pairs} pairs."
       </p>
       <div class="wide-only">
         <p>"The arrow keys move among the ledges, and Enter taps one."</p>

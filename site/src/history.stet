@@ -5,6 +5,7 @@ import extra/data_table
 import ./diagnosis
 import ./findings { Headline, Suspects, TriedSuspects }
 import ./logbook { Entry, Finished, TrialEntry }
+import ./offer { TrialOffer }
 import ./outing { Outing }
 import ./climb { Direction }
 import ./spans { span_text }
@@ -68,6 +69,7 @@ pub view History(entries: List<Entry>, trials: List<TrialEntry>, on.open: Finish
     <h3>"The three suspects " <small>"Over your last {pooled}"</small></h3>
     <Suspects found={@found} trials={trials}/>
   </section>
+  if entries.last() is some(latest) { <TrialOffer outing={latest.outing}/> }
   <section>
     <h3>"Your spans " <small>"Choose an outing to see its card"</small></h3>
     <Outings entries={entries} on.open={on.open(:outing(value))}/>

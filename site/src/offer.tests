@@ -1,10 +1,12 @@
 // Trials, played from the offer to the card.
+import json
 import test_tabs { BrowserTab, css, wait }
 import ./history { entry_with, open_logbook }
+import ./logbook { all_stored, erase_in, misspell, notices, stored_as }
 import ./player { answer, heading, press_on, stage, tap_all, watch }
 import ./route { Route, route_over }
 import ./trial { Slips, times }
-import ./trial_card { score }
+import ./trial_card { open_shelves, rulings, score, trial_on, verdicts_listed }
 
 with test_tabs
 
@@ -137,4 +139,102 @@ test "on a small phone, a trial's guide covers no ledge" {
 
   guide = tab.bounding_box(css(".guide"))
   expect not tab.bounding_boxes(css(".ledge .reach")).any(box => box.overlaps(guide))
+}
+
+test "from the logbook, a trial starts at the latest outing's span" {
+  set_time_limit(5m)
+  tab = open_logbook([entry_with(1, 5, 5, 5), entry_with(2, 8, 6, 7)])
+  tab.click("Put long leaps on trial")
+  routes = play_pairs(tab, times(14, (0, 0)))
+  tab.click("See your trial card")
+
+  expect lengths_of(routes) == [8, 9] + [10].repeat(12)
+  expect verdict(tab) == "No case against long leaps"
+  expect tab.has_text(css(".headline"), "A slight weakness can be missed.")
+  expect score(tab).starts_with("Worse 0, Better 0, Level 14")
+  expect Set.of(routes.map(route => route.ledges)).size == 28
+  expect routes.all(route => route.crossings() == 0)
+  expect routes.chunks(2).all(pair => pair.count(route => route.long_leaps() > 0) == 1)
+}
+
+test "an older card starts a trial at its own span, and an empty logbook offers none" {
+  tab = open_logbook([entry_with(1, 7, 5, 5), entry_with(2, 9, 9, 9)])
+  tab.click(css("tbody tr:last-child button"))
+  tab.click("Put crossings on trial")
+  expect stage(tab) == "Pair 1 · 7 ledges · Route 1 of 2"
+
+  expect open_logbook([]).count(css(".offer")) == 0
+}
+
+// All that the logbook says of her outings.
+fn said_of_outings(tab: BrowserTab) -> List<Text> {
+  tab.texts(css(".headline, .suspect > :not(.ruling), section:not(#trials) :is(h3, tr)"))
+}
+
+test "trials change nothing that's said of her last ten outings" {
+  set_time_limit(5m)
+  tab = open_logbook(List.filled_by(10, day => entry_with(day + 1, 6, 4 + day % 3, 6)))
+  (said, stored) = (said_of_outings(tab), tab.stored(:local, "logbook"))
+  tab.click("Put crossings on trial")
+  _ = play_pairs(tab, times(7, (0, 1)))
+  tab.click("See your trial card")
+  tab.click("Logbook")
+  tab.click("Put crossings on trial")
+  _ = play_pairs(tab, [(0, 1)])
+  end_trial(tab)
+  tab.click("Logbook")
+
+  expect said_of_outings(tab) == said and tab.is_visible("Over your last 10 outings")
+  expect verdicts_listed(tab) == ["No verdict", "Crossings do make you fall"]
+  expect rulings(tab)[1].starts_with("Crossings do make you fall On trial, ")
+
+  tab.click("Put crossings on trial")
+  _ = play_pairs(tab, [(1, 1), (0, 0), (0, 0), (1, 2), (2, 1), (1, 0), (3, 1), (1, 0)])
+  tab.reload()
+  tab.click("Logbook")
+  expect rulings(tab)[1].starts_with("No case against crossings") and rulings(tab)[2] == ""
+  expect said_of_outings(tab) == said and tab.stored(:local, "logbook") == stored
+}
+
+test "Erase takes the outings and the trials, damaged or not, and leaves an unfinished trial" {
+  set_time_limit(2m)
+  outing = json.encode(entry_with(1, 6, 6, 6))
+  older = json.encode(trial_on(2, :crossings, times(7, (0, 1))))
+  newer = misspell(json.encode(trial_on(3, :leaps, times(4, (1, 0)))), "order", "ordex")
+  tab = open_shelves(stored_as([outing]), stored_as([older, newer]))
+  expect verdicts_listed(tab) == ["Crossings do make you fall"]
+  expect tab.is_visible("Over your last outing") and notices(tab) == ["1 trial couldn't be read."]
+
+  tab.click("Put crossings on trial")
+  _ = play_pairs(tab, [(0, 1)])
+  tab.reload()
+  tab.click("Logbook")
+  expect all_stored(tab).contains("1970")
+  erase_in(tab)
+  expect not all_stored(tab).contains("1970") and notices(tab).is_empty()
+
+  tab.click("Back to the cliff")
+  expect tab.is_visible("Your trial of crossings is unfinished, at pair 2.")
+  tab.click("Carry on")
+  expect stage(tab) == "Pair 2 · 6 ledges · Route 1 of 2"
+}
+
+test "logging a trial keeps a damaged one, or text that couldn't be split" {
+  set_time_limit(2m)
+  whole = json.encode(trial_on(2, :leaps, times(4, (1, 0))))
+  (damaged, notice) = each(
+    (misspell(whole, "order", "ordex"), "1 trial couldn't be read."),
+    (whole.first_bytes(300), "Some older trials in the logbook couldn't be read."),
+  )
+  tab = open_shelves(stored_as([json.encode(entry_with(1, 6, 6, 6))]), stored_as([damaged]))
+  tab.click("Put crossings on trial")
+  _ = play_pairs(tab, [(0, 1)])
+  end_trial(tab)
+  tab.reload()
+  tab.click("Logbook")
+  expect verdicts_listed(tab) == ["No verdict"] and notices(tab) == [notice]
+  expect all_stored(tab).contains(damaged)
+
+  erase_in(tab)
+  expect notices(tab).is_empty() and not all_stored(tab).contains("ledges")
 }
