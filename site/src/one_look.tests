@@ -12,7 +12,7 @@ import ./trio { Kind }
 with test_tabs
 
 // All the routes of the round that's underway, whether or not she has seen them.
-fn routes_underway(tab: BrowserTab) -> List<List<Ledge>> {
+pub fn routes_underway(tab: BrowserTab) -> List<List<Ledge>> {
   saved = json.try_decode<Progress>(tab.stored(:local, "outing") else "")
   routes = saved?.bookmark()?.round.routes else panic("a round is underway")
   Kind.all.map(kind => routes.route(kind).ledges)
@@ -55,22 +55,22 @@ test "a reload in her turn starts the round over, and only a fall is remembered 
 }
 
 // `why` is a word of what she's told if it makes the round start over.
-table Interruption  | why: Str      | leaves_tab: Bool {
-  hiding            | "hidden"      | false
-  help              | "dialog"      | false
-  asking_to_end     | "dialog"      | false
-  reload            | "reload"      | true
-  hiding_and_reload | "reload"      | true
-  closing           | "reload"      | true
-  another_tab       | "another tab" | true
+pub table Interruption | why: Str      | leaves_tab: Bool {
+  hiding               | "hidden"      | false
+  help                 | "dialog"      | false
+  asking_to_end        | "dialog"      | false
+  reload               | "reload"      | true
+  hiding_and_reload    | "reload"      | true
+  closing              | "reload"      | true
+  another_tab          | "another tab" | true
 }
 
 // Gives the tab that she then plays in.
-fn interrupt(tab: BrowserTab, how: Interruption) -> BrowserTab {
+pub fn interrupt(tab: BrowserTab, how: Interruption, end_button: Str = "End outing") -> BrowserTab {
   match how {
     :hiding | :hiding_and_reload => tab.hide()
     :help => tab.click("How it works")
-    :asking_to_end => tab.click("End outing")
+    :asking_to_end => tab.click(end_button)
     :closing => tab.close()
     :reload | :another_tab => {}
   }

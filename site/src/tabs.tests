@@ -39,7 +39,7 @@ fn logged_climbs(tab: BrowserTab) -> List<Climb> {
 
 // Presses the main button until the ibex is about to set off. The page would drop a quick second
 // press in the same place.
-fn go_to_route(tab: BrowserTab) {
+pub fn go_to_route(tab: BrowserTab) {
   while heading(tab) != "Watch the ibex" {
     wait(600ms)
     tab.click(css("main .primary"))
@@ -114,11 +114,12 @@ test "however she moves among tabs, each finished round is logged once, as she p
 }
 
 // Another tab does these things while this one is frozen, so that it hears nothing of them.
-fn unheard(tab: BrowserTab, steps: fn(BrowserTab)) {
+pub fn unheard(tab: BrowserTab, steps: fn(BrowserTab)) {
   other = open_tab("/", browser: "elsewhere")
-  other.store(:local, "outing", tab.stored(:local, "outing"))
+  keys = ["outing", "logbook", "logbook.trials"]
+  for key in keys { other.store(:local, key, tab.stored(:local, key)) }
   steps(other)
-  for key in ["outing", "logbook"] {
+  for key in keys {
     tab.store(:local, key, other.stored(:local, key), is_heard: false)
   }
 }
