@@ -1,10 +1,10 @@
 // Her finished outings and trials. Each kind has its own list, so that damage to a trial can never
 // hide an outing.
-import json { Json }
+import json { Json, RawJson }
 import storage
 import ./outing { Outing }
 import ./shape { Shape }
-import ./shelf { Logged, Shelf, from_text, keys_from, shelf, to_text }
+import ./shelf { Logged, Shelf, from_text, is_sorted_out, keys_from, shelf, sort_out, to_text }
 import ./trial { Trial }
 
 pub data Entry { ended: Moment, outing: Outing }
@@ -26,6 +26,12 @@ pub type Finished = outing(Entry) | trial(TrialEntry)
 // The last trial of this suspect that she didn't end early.
 pub fn latest_verdict(trials: [TrialEntry], suspect: Shape) -> TrialEntry? {
   try trials.last_where(it => it.trial.suspect == suspect and it.trial.verdict() != :no_verdict)
+}
+
+// One damaged entry never hides another, and none is dropped or counted twice.
+pub proof fn damage_hides_nothing(written: [RawJson]) {
+  claim is_sorted_out(sort_out<Entry>(written), written)
+  claim is_sorted_out(sort_out<TrialEntry>(written), written)
 }
 
 // Every key of the logbook starts with the first of these.

@@ -197,7 +197,7 @@ pub fn Progress.end(edit self, outing_number: Int, now: Moment) -> Finished? {
   // A trial that she ends has no verdict, and is logged exactly when it has a whole pair.
   claim if succeeds and old @trial is some(ended) {
     if result is some(:trial(entry)) {
-      entry.trial.verdict() == :no_verdict
+      (not ended.is_in_order() or entry.trial.verdict() == :no_verdict)
         and not ended.pairs.is_empty()
         and entry.trial.pairs == ended.pairs
         and @unlogged_trials == old @unlogged_trials + [entry]

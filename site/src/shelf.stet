@@ -29,28 +29,31 @@ pub fn to_text<T: Logged>(shelf: Shelf<T>) -> Text {
   json.encode(Stored { entries: shelf.damaged + shelf.entries.map(it => json.encode_raw(it)) })
 }
 
-fn sort_out<T: Logged>(written: [RawJson]) -> Shelf<T> {
-  // One damaged entry never hides another, and none is dropped or counted twice.
-  claim every it in written {
-    if read_entry<T>(it) is some(entry) {
-      result.entries.has(entry)
-    } else {
-      result.damaged.has(it)
-    }
+pub fn sort_out<T: Logged>(written: [RawJson]) -> Shelf<T> {
+  shelve(written, written.map(it => read_entry<T>(it)))
+}
+
+fn shelve<T: Equal + Copy + Owned>(written: [RawJson], readings: [T?]) -> Shelf<T> {
+  require readings.size == written.size
+  claim every at, it in written {
+    if readings[at] is some(entry) { result.entries.has(entry) } else { result.damaged.has(it) }
   }
 
   claim result.entries.size + result.damaged.size == written.size
 
   var shelf = Shelf<T> {}
-  for it in written {
-    if read_entry<T>(it) is some(entry) {
-      shelf.entries.push(entry)
-    } else {
-      shelf.damaged.push(it)
-    }
+  for at, it in written {
+    if readings[at] is some(entry) { shelf.entries.push(entry) } else { shelf.damaged.push(it) }
   }
 
   shelf
+}
+
+// Whether each entry is listed or kept as damaged, by its own text alone, and counted just once.
+pub spec fn is_sorted_out<T: Logged>(shelf: Shelf<T>, written: [RawJson]) -> Bool {
+  shelf.entries.size + shelf.damaged.size == written.size and every it in written {
+    if read_entry<T>(it) is some(entry) { shelf.entries.has(entry) } else { shelf.damaged.has(it) }
+  }
 }
 
 fn read_entry<T: Logged>(written: RawJson) -> T? {

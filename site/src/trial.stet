@@ -24,16 +24,19 @@ pub type Trial {
   pub readonly underway: Round?,
 }
   claim every pair in @pairs { pair.is_complete() and is_pair_for(@suspect, pair) }
-  claim if @underway is some(pair) {
-    not pair.is_complete()
-      and is_pair_for(@suspect, pair)
-      and verdict_on(@suspect, @pairs) == :no_verdict
-  }
+  claim if @underway is some(pair) { not pair.is_complete() and is_pair_for(@suspect, pair) }
 
 pub Trial is Json
 
 fn is_pair_for(suspect: Shape, pair: Round) -> Bool {
   pair.suspect == suspect and pair.direction == :up and pair.routes.length() >= fewest_ledges
+}
+
+// Whether the trial has never gone on after it was settled. This holds of a new one, and every
+// change keeps it. It isn't a claim of the type, which would mark every climb again on loading.
+pub spec fn Trial.is_in_order(self) -> Bool {
+  (@is_over() or verdict_on(@suspect, @pairs) == :no_verdict)
+    and every at in 0..@pairs.size { verdict_on(@suspect, @pairs[..at]) == :no_verdict }
 }
 
 // A trial that follows up this outing starts at her level in it.
@@ -44,7 +47,7 @@ pub fn first_length(outing: Outing) -> Length {
 }
 
 pub fn Trial.new(suspect: Shape, outing: Outing, edit rng: Rng) -> Trial {
-  claim result.suspect == suspect and result.pairs.is_empty()
+  claim result.suspect == suspect and result.pairs.is_empty() and result.is_in_order()
   claim result.underway is some(pair)
     and pair.answers.is_empty()
     and pair.routes.length() == first_length(outing)
@@ -71,7 +74,7 @@ pub fn Trial.verdict(self) -> Verdict {
     == (worse - better < 7 and (better >= 4 or worse - better + (20 - @pairs.size) < 7))
 
   // No trial goes on past its twentieth pair.
-  claim @is_over() or @pairs.size < 20
+  claim if @is_in_order() and not @is_over() { @pairs.size < 20 }
 
   verdict_on(@suspect, @pairs)
 }
@@ -94,7 +97,9 @@ pub fn Trial.record(edit self, take taps: Taps, edit rng: Rng) {
   claim @suspect == old @suspect
 
   // It ends at the first pair that settles it.
-  claim if not old @is_over() { @is_over() == (@verdict() != :no_verdict) }
+  claim if old @is_in_order() and not old @is_over() {
+    @is_in_order() and @is_over() == (@verdict() != :no_verdict)
+  }
 
   // The answer is kept as it was given, against the route that was due, and no other is touched.
   claim if old @underway is some(earlier) {
@@ -149,6 +154,7 @@ fn length_after(pair: Round) -> Length {
 // Puts a new pair in place of the one that's underway, whose answers aren't scored.
 pub fn Trial.start_over(edit self, edit rng: Rng) {
   claim @suspect == old @suspect and @pairs == old @pairs and @is_over() == old @is_over()
+  claim @is_in_order() == old @is_in_order()
   claim if old @underway is some(replaced) {
     @underway is some(fresh)
       and fresh.stage() == replaced.stage()
@@ -166,7 +172,9 @@ pub fn Trial.stop_early(edit self) {
   claim @is_over() and @suspect == old @suspect and @pairs == old @pairs
 
   // Stopping while she's ahead gains her nothing.
-  claim if not old @is_over() { @verdict() == :no_verdict }
+  claim if old @is_in_order() and not old @is_over() {
+    @is_in_order() and @verdict() == :no_verdict
+  }
 
   @underway = none
 }
