@@ -25,6 +25,10 @@ pub type Finished = outing(Entry) | trial(TrialEntry)
 
 // The last trial of this suspect that she didn't end early.
 pub fn latest_verdict(trials: [TrialEntry], suspect: Shape) -> TrialEntry? {
+  spec reached =
+    trials.filter(it => it.trial.suspect == suspect and it.trial.verdict() is :convicted | :no_case)
+  claim result == reached.last()
+
   try trials.last_where(it => it.trial.suspect == suspect and it.trial.verdict() != :no_verdict)
 }
 

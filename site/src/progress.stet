@@ -56,6 +56,10 @@ spec fn Progress.finished_pairs(self) -> List<Round> {
   @unlogged_trials.flat_map(entry => entry.trial.pairs) + (@trial?.pairs else [])
 }
 
+spec fn Progress.is_in_order(self) -> Bool {
+  if @trial is some(current) { current.is_in_order() } else { true }
+}
+
 // Begins a trial that follows up this outing, unless something is unfinished.
 pub fn Progress.start_trial(edit self, suspect: Shape, followed: Outing, seed: Int) {
   claim succeeds == (old @outing is none and old @trial is none)
@@ -66,6 +70,7 @@ pub fn Progress.start_trial(edit self, suspect: Shape, followed: Outing, seed: I
       and first.showing is none
       and first.round.stage() == Stage { direction: :up, length: first_length(followed), suspect }
       and @outing_number > old @outing_number
+      and @is_in_order()
   }
 
   claim @finished_rounds() == old @finished_rounds() and @finished_pairs() == old @finished_pairs()
@@ -83,7 +88,7 @@ pub fn Progress.start_trial(edit self, suspect: Shape, followed: Outing, seed: I
 pub fn Progress.carry_on(edit self, seed: Int) -> Bool {
   claim @bookmark() is some(next) and next.showing is none
   claim @finished_rounds() == old @finished_rounds() and @showings == old @showings
-  claim @finished_pairs() == old @finished_pairs()
+  claim @finished_pairs() == old @finished_pairs() and @is_in_order() == old @is_in_order()
   claim result == (old @bookmark()?.showing is not none)
   claim if old @bookmark() is some(earlier) {
     if result {
@@ -165,6 +170,18 @@ pub fn Progress.answer(
       @finished_pairs() == old @finished_pairs()
         and @trial?.underway is some(later)
         and has_gained(later, bookmark.round, taps)
+    }
+  }
+
+  // A trial goes on until it's settled, and then waits for the logbook with its verdict.
+  claim if succeeds and old @trial is not none and old @is_in_order() {
+    if result is some(:trial(entry)) {
+      @trial is none
+        and entry.trial.is_in_order()
+        and entry.trial.verdict() != :no_verdict
+        and @unlogged_trials == old @unlogged_trials + [entry]
+    } else {
+      @trial is not none and @is_in_order()
     }
   }
 

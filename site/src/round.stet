@@ -75,6 +75,7 @@ pub fn Round.next_climb(self) -> Climb? {
 pub fn Round.record(edit self, take taps: Taps) {
   require not @is_complete()
   claim @stage() == old @stage()
+  claim @is_complete() == (old @answers.size + 1 == old @order.size)
   claim has_gained(self, old self, taps)
   claim if old @next_climb() is some(shown) {
     @has_fall() == (old @has_fall() or taps != shown.wanted())

@@ -4,7 +4,7 @@ import json { Json }
 import random { Rng }
 import ./climb { Taps }
 import ./diagnosis { Contrast, contrast }
-import ./diagnosis_claims { are_twins }
+import ./diagnosis_claims { are_twins, went_worse }
 import ./outing { Outing }
 import ./round { Round, Stage, has_gained }
 import ./shape { Shape }
@@ -77,6 +77,14 @@ pub fn Trial.verdict(self) -> Verdict {
   claim if @is_in_order() and not @is_over() { @pairs.size < 20 }
 
   verdict_on(@suspect, @pairs)
+}
+
+// Whatever the thresholds are, a shape is never convicted unless she did worse on it, and a trial
+// in which she never fell convicts nothing.
+pub proof fn convicts_only_shapes_that_went_worse(trial: Trial) {
+  claim if trial.verdict() == :convicted {
+    any pair in trial.pairs { went_worse(pair, trial.suspect.twin) and pair.has_fall() }
+  }
 }
 
 fn verdict_on(suspect: Shape, pairs: [Round]) -> Verdict { judge(contrast(pairs, suspect.twin)) }
