@@ -65,11 +65,11 @@ test "a climber who only falls from tangled routes convicts crossings in seven p
   expect stage(tab) == "Pair 1 · 6 ledges · Route 1 of 2"
   var routes = play_pairs(tab, times(3, (0, 1)))
   expect stage(tab) == "Pair 3 · 6 ledges · Route 2 of 2"
-  expect standing(tab) == ["Tangled has gone worse 3 times and better 0 times."]
+  expect standing(tab) == ["Tangled has gone worse 3 times and better 0."]
 
   tab.click("Next pair")
   routes += play_pairs(tab, times(4, (0, 1)))
-  expect standing(tab) == ["Tangled has gone worse 7 times and better 0 times."]
+  expect standing(tab) == ["Tangled has gone worse 7 times and better 0."]
   expect lengths_of(routes) == [6].repeat(7) and not tab.is_visible("End trial")
 
   tab.click("See your trial card")
@@ -87,7 +87,7 @@ test "from no span at all, the pairs follow her level until tangled has gone bet
   tab = start_trial(3)
   routes = play_pairs(tab, [(1, 1), (0, 0), (0, 0), (1, 2), (2, 1), (1, 0), (3, 1), (1, 0)])
   expect lengths_of(routes) == [5, 5, 6, 7, 6, 5, 5, 5]
-  expect standing(tab) == ["Tangled has gone worse 1 time and better 4 times."]
+  expect standing(tab) == ["Tangled has gone worse 1 time and better 4."]
 
   tab.click("See your trial card")
   expect verdict(tab) == "No case against crossings"
@@ -110,7 +110,7 @@ test "only the review that finishes a pair has the counts" {
   tab = open_card(5)
   tab.click("Put long leaps on trial")
   _ = play_pairs(tab, [(1, 0)])
-  expect standing(tab) == ["Leaping has gone worse 0 times and better 1 time."]
+  expect standing(tab) == ["Leaping has gone worse 0 times and better 1."]
 
   tab.click("Next pair")
   _ = climb_route(tab, (0, 0))

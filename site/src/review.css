@@ -1,5 +1,6 @@
 .review, .notes { display: grid; gap: 0.6rem; align-content: start }
 .review :global(.sketch) { max-height: max(10rem, 100dvh - 30.5rem) }
+.standing + .review :global(.sketch) { max-height: max(10rem, 100dvh - 32.75rem) }
 .measures span { white-space: nowrap }
 .measures { color: var(--muted-foreground); font-size: 0.875rem }
 .measures strong { display: block; color: var(--kind); font-size: 1rem }

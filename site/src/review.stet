@@ -38,7 +38,7 @@ pub view Review(attempt: Attempt) {
 
 view Standing(trial: Trial) {
   score = trial.score()
-  (worse, better) = (score.times_worse().with_noun("time"), score.times_better().with_noun("time"))
+  (worse, better) = (score.times_worse().with_noun("time"), score.times_better())
 
   <p class="standing">"{trial.suspect.twin.label} has gone worse {worse} and better {better}."</p>
 }

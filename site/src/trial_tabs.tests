@@ -152,7 +152,7 @@ test "a review keeps its counts while another tab goes on, and a late yes undoes
   second = open_tab("/")
   second.click("Carry on")
   _ = play_pairs(second, [(1, 0)])
-  expect first.texts(css(".standing")) == ["Tangled has gone worse 0 times and better 3 times."]
+  expect first.texts(css(".standing")) == ["Tangled has gone worse 0 times and better 3."]
 
   first.click("End it")
   expect heading(first) == "Your trial has ended"
