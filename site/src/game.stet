@@ -302,7 +302,7 @@ task show_route {
 // This is saved before the ibex leaves the meadow, so that no reload or other tab can miss it.
 fn spend_look() {
   unshown = copy @bookmark else return
-  @bookmark = @stored.change(it => it.show(unshown))
+  @bookmark = @stored.change(it => it.show(unshown, :steady))
 }
 
 task call_ibex_back {

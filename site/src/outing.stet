@@ -3,6 +3,7 @@
 import json { Json }
 import random { Rng }
 import ./climb { Direction, Taps }
+import ./pace { Pace }
 import ./round { Round, Stage, has_gained }
 import ./trio { Kind, Length, longest, shortest }
 
@@ -27,6 +28,13 @@ pub fn Outing.new(edit rng: Rng) -> Outing {
 }
 
 pub fn Outing.is_over(self) -> Bool { @underway is none }
+
+pub fn Outing.offer_pace(edit self, chosen: Pace) {
+  claim @rounds == old @rounds and @has_fallen() == old @has_fallen()
+  claim @underway == old @underway?.paced(chosen)
+
+  @underway = @underway?.paced(chosen)
+}
 
 // Takes her answer to the next route, and sets a new round if that one is complete.
 pub fn Outing.record(edit self, take taps: Taps, edit rng: Rng) {

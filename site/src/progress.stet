@@ -5,6 +5,7 @@ import random
 import ./climb { Taps }
 import ./logbook { Entry, Finished, TrialEntry }
 import ./outing { Outing }
+import ./pace { Pace }
 import ./round { Round, Stage, has_gained }
 import ./shape { Shape }
 import ./trial { Trial, first_length }
@@ -117,22 +118,34 @@ pub fn Progress.carry_on(edit self, seed: Int) -> Bool {
   starts_over
 }
 
-// Spends her one look at the bookmark's route, and gives the bookmark that can answer it.
-pub fn Progress.show(edit self, bookmark: Bookmark) -> Bookmark {
+// Spends her one look at the bookmark's route, and gives the bookmark that can answer it. That
+// one's round has the pace at which the route has to be shown.
+pub fn Progress.show(edit self, bookmark: Bookmark, chosen: Pace) -> Bookmark {
   claim succeeds == (old @bookmark() == bookmark and bookmark.showing is none)
   claim if fails {
     identical(self, old self)
   } else {
-    @bookmark() == result and result == Bookmark { ..bookmark, showing: old @showings + 1 }
+    @bookmark() == result
+      and result == Bookmark { round: bookmark.round.paced(chosen), showing: old @showings + 1 }
   }
 
-  claim @outing == old @outing and @unlogged == old @unlogged
-  claim @trial == old @trial and @unlogged_trials == old @unlogged_trials
+  // Whatever she chooses, she's never shown a route at another pace than one it's compared with.
+  claim if old @underway() is some(begun)
+      and (not begun.answers.is_empty() or old @bookmark()?.showing is not none) {
+    @underway() == begun
+  }
+
+  // Nor does it touch anything that she has finished.
+  claim @outing?.rounds == old @outing?.rounds and @unlogged == old @unlogged
+  claim @trial?.pairs == old @trial?.pairs and @unlogged_trials == old @unlogged_trials
+  claim @outing?.has_fallen() == old @outing?.has_fallen() and @is_in_order() == old @is_in_order()
 
   if @bookmark() != bookmark or @owes_answer { fail Overtaken {} }
+  if edit @trial is some(trial) { trial.offer_pace(chosen) }
+  if edit @outing is some(outing) { outing.offer_pace(chosen) }
   @showings += 1
   @owes_answer = true
-  Bookmark { ..bookmark, showing: @showings }
+  Bookmark { round: bookmark.round.paced(chosen), showing: @showings }
 }
 
 // Scores her answer to the bookmark's route, and gives the outing or trial if that has ended it.

@@ -3,6 +3,9 @@ import ./outing { play }
 // An unfinished outing, as the page stored it before there were trials. Route 2 of 3 is due.
 pub const outing_before_trials = `{"outing":{"rounds":[{"direction":"up","routes":{"tidy":{"ledges":[0,9,6,15]},"tangled":{"ledges":[3,10,6,15]},"leaping":{"ledges":[0,13,1,14]}},"order":["leaping","tidy","tangled"],"answers":[[0,13,1,14],[0,9,6,15],[3,10,6,15]]}],"underway":{"direction":"up","routes":{"tidy":{"ledges":[1,9,0,4,13]},"tangled":{"ledges":[1,9,8,5,13]},"leaping":{"ledges":[3,0,14,6,15]}},"order":["leaping","tidy","tangled"],"answers":[[3,0,14,6,15]]},"has_fall_in_dropped_round":false},"outing_number":1,"showings":4,"owes_answer":false,"unlogged":[]}`
 
+// An unfinished trial, as the page stored it before there were paces. Route 2 of pair 2 is due.
+pub const trial_before_paces = `{"trial":{"suspect":"crossings","pairs":[{"direction":"up","routes":{"tidy":{"ledges":[2,4,13,9,14]},"tangled":{"ledges":[1,4,10,6,13]},"leaping":{"ledges":[1,15,0,14,13]}},"order":["tangled","tidy"],"answers":[[4,10,6,13],[2,4,13,9,14]],"suspect":"crossings"}],"underway":{"direction":"up","routes":{"tidy":{"ledges":[1,0,8,10,12]},"tangled":{"ledges":[2,0,1,8,12]},"leaping":{"ledges":[3,4,7,8,14]}},"order":["tangled","tidy"],"answers":[[0,1,8,12]],"suspect":"crossings"}},"outing_number":2,"showings":6,"owes_answer":false,"unlogged":[],"unlogged_trials":[]}`
+
 fn on_trial() -> Progress {
   var progress = Progress()
   progress.start_trial(:crossings, play((_, _) => 1), 1)
@@ -10,8 +13,8 @@ fn on_trial() -> Progress {
 }
 
 // She only falls from a tangled route.
-fn answer_next(edit progress: Progress) -> Finished? {
-  bookmark = progress.show(progress.bookmark() else panic("a route is due"))
+fn answer_next(edit progress: Progress, chosen: Pace = :steady) -> Finished? {
+  bookmark = progress.show(progress.bookmark() else panic("a route is due"), chosen)
   wanted = bookmark.round.next_climb()?.wanted() else panic("a route is due")
   skipped = if bookmark.round.next_kind() == :tangled { 1 } else { 0 }
   progress.answer(bookmark, wanted[skipped..].list(), progress.showings, Clock.now())
@@ -47,4 +50,29 @@ test "a yes to ending an outing doesn't end a trial that has begun since" {
   progress.start_trial(:leaps, play((_, _) => 1), 2)
 
   expect progress.end(1, Clock.now()) fails Overtaken {}
+}
+
+test "a round or a pair has the pace that was chosen for its first route, and is saved with it" {
+  var progress = each(Progress(), on_trial())
+  _ = progress.carry_on(1)
+  routes = progress.underway()?.order.size else panic("a round is underway")
+  for first in [Pace.brisk, :gentle, :steady] {
+    _ = answer_next(edit progress, chosen: first)
+    for _ in 1..routes { _ = answer_next(edit progress, chosen: :gentle) }
+  }
+
+  expect json.try_decode<Progress>(json.encode(progress)) == progress
+  finished = progress.outing?.rounds else progress.trial?.pairs else []
+  expect finished.map(round => round.pace) == [:brisk, :gentle, :steady]
+}
+
+test "a round or a pair that was begun before there were paces is finished at Steady" {
+  var progress = json.decode<Progress>(each(outing_before_trials, trial_before_paces))
+  due = progress.bookmark() else panic("a route is due")
+
+  expect progress.show(due, :brisk).round.pace == :steady
+}
+
+test "a Steady round is saved just as it was before there were paces" {
+  expect json.encode(json.decode<Progress>(trial_before_paces)) == trial_before_paces
 }

@@ -3,6 +3,7 @@
 import json { Json }
 import random { Rng }
 import ./climb { Climb, Direction, Taps }
+import ./pace { Pace }
 import ./setter
 import ./shape { Shape }
 import ./trio { Kind, Length, Trio }
@@ -30,11 +31,15 @@ pub type Round {
   pub readonly order: List<Kind>,
   pub readonly answers: List<Taps> = [],
   pub readonly suspect: Shape? = none,
+
+  // Its routes are compared, so they share a pace. That's settled as the first is shown.
+  pub readonly pace: Pace = :steady,
 }
   claim @order.size == kinds_in(@direction, @suspect).size and @answers.size <= @order.size
   claim every kind in kinds_in(@direction, @suspect) { @order.has(kind) }
 
-pub Round is Json
+// A Steady round is saved without its pace, so a tab with the page from before paces can read it.
+pub Round is Json { omits_defaults = true }
 
 pub fn Round.new(stage: Stage, earlier: [Round], edit rng: Rng) -> Round {
   claim result.stage() == stage and not result.is_complete()
@@ -72,6 +77,13 @@ pub fn Round.next_climb(self) -> Climb? {
   Climb { route: @routes.route(try @next_kind()), direction: @direction }
 }
 
+// The round as its next route is to be shown, if this is the pace that she has chosen.
+pub fn Round.paced(self, chosen: Pace) -> Round {
+  claim result == Round { ..self, pace: if @answers.is_empty() { chosen } else { @pace } }
+
+  if @answers.is_empty() { Round { ..self, pace: chosen } } else { self }
+}
+
 pub fn Round.record(edit self, take taps: Taps) {
   require not @is_complete()
   claim @stage() == old @stage()
@@ -90,6 +102,7 @@ pub spec fn has_gained(later: Round, earlier: Round, taps: Taps) -> Bool {
     and later.direction == earlier.direction
     and later.suspect == earlier.suspect
     and later.order == earlier.order
+    and later.pace == earlier.pace
     and earlier.next_kind() is some(due)
     and earlier.next_climb() is some(shown)
     and later.climb(due) == Climb { ..shown, taps }

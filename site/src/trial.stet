@@ -6,6 +6,7 @@ import ./climb { Taps }
 import ./diagnosis { Contrast, contrast }
 import ./diagnosis_claims { are_twins, went_worse }
 import ./outing { Outing }
+import ./pace { Pace }
 import ./round { Round, Stage, has_gained }
 import ./shape { Shape }
 import ./trio { Length, longest }
@@ -98,6 +99,13 @@ fn judge(score: Contrast) -> Verdict {
   }
 
   :no_verdict
+}
+
+pub fn Trial.offer_pace(edit self, chosen: Pace) {
+  claim @suspect == old @suspect and @pairs == old @pairs and @is_in_order() == old @is_in_order()
+  claim @underway == old @underway?.paced(chosen)
+
+  @underway = @underway?.paced(chosen)
 }
 
 // Takes her answer to the next route. If that finishes a pair, it ends the trial or sets another.
