@@ -126,3 +126,9 @@ p { margin: 0; text-wrap: wrap }
     & h2 { font-size: 1.35rem }
   }
 }
+
+/* A small phone has room for five buttons only if the title takes two lines. */
+@media (max-width: 26rem) {
+  .world > header { gap: 0; padding-inline: 0.75rem 0.125rem }
+  .world > header h1 { font-size: 1.1rem; line-height: 1; text-wrap: balance }
+}

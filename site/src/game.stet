@@ -7,6 +7,7 @@ import ./cliff { Ledge }
 import ./ibex
 import ./logbook { Finished }
 import ./outing { Outing }
+import ./pacing
 import ./progress { Bookmark, Overtaken, Progress }
 import ./round { Round }
 import ./setter
@@ -295,14 +296,17 @@ task show_route {
   current = @attempt else return
   await ibex.get_ready()
   spend_look() catch Overtaken(_) { return give_way() }
-  await ibex.stroll(current.climb.route)
+
+  // Practice has no round to keep pace with.
+  await ibex.stroll(current.climb.route, @bookmark?.round.pace else pacing.chosen)
   move_phase(:watching, :climbing)
 }
 
 // This is saved before the ibex leaves the meadow, so that no reload or other tab can miss it.
 fn spend_look() {
   unshown = copy @bookmark else return
-  @bookmark = @stored.change(it => it.show(unshown, :steady))
+  chosen = copy pacing.chosen
+  @bookmark = @stored.change(it => it.show(unshown, chosen))
 }
 
 task call_ibex_back {
@@ -328,11 +332,12 @@ task notice_hiding {
 // On the first screen, the ibex shows what it does.
 task show_off {
   run while @screen == :welcome
+  restart on pacing.chosen
 
   var rng = new_rng()
   loop {
     await ibex.get_ready()
-    await ibex.stroll(setter.set_trio(5, edit rng).tangled, is_heard: false)
+    await ibex.stroll(setter.set_trio(5, edit rng).tangled, pacing.chosen, is_heard: false)
     await sleep(3s)
   }
 }

@@ -2,6 +2,7 @@
 import icons { Icon }
 import ./game
 import ./help { Help }
+import ./pacing
 import ./sound
 
 pub view Header() {
@@ -27,6 +28,7 @@ pub view Header() {
     <button class="ghost" aria-label="How it works" on.click={open_help()}>
       <Icon name={icons.circle_question_mark}/><span class="wide-only">"How it works"</span>
     </button>
+    <PaceButton/>
     <button
       class="ghost icon"
       aria-label={if sound.is_on { "Turn sound off" } else { "Turn sound on" }}
@@ -36,4 +38,16 @@ pub view Header() {
     </button>
   </header>
   if @shows_help { <Help on.close={@shows_help = false}/> }
+}
+
+// A list to choose from would open over the cliff, and take the arrow keys from the ledges.
+view PaceButton() {
+  <button
+    class="ghost pace-button"
+    aria-label="Pace: {pacing.chosen.label}"
+    title="Change the ibex's pace"
+    on.click={pacing.choose_next()}
+  >
+    <small>"Pace "</small>{pacing.chosen.label}
+  </button>
 }

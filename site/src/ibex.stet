@@ -1,12 +1,12 @@
 // Where the ibex is on its stroll.
 import ./cliff { Ledge }
 import ./geometry { Point }
+import ./pace { Pace }
 import ./route { Route }
 import ./sound
 
 // Every hop takes the same time, so a long leap gives her no longer to look.
 const time_in_air = 400ms
-const time_on_ledge = 600ms
 const time_to_get_ready = 1s
 
 // The places where it has stood on this stroll. Only the last two are ever drawn from.
@@ -33,9 +33,9 @@ pub fn get_ready() {
 }
 
 // Takes the ibex from the meadow, by the route's ledges, to the summit. It leaves at once.
-pub fn stroll(route: Route, is_heard: Bool = true) {
-  // It keeps to one timetable, whatever the route.
-  claim before pause(time) { time == timetable(pause.calls.size) }
+pub fn stroll(route: Route, pace: Pace, is_heard: Bool = true) {
+  // It keeps to the pace's timetable, whatever the route.
+  claim before pause(time) { time == timetable(pause.calls.size, pace) }
   claim before leap_to(_) { pause.calls.size == 2 * leap_to.calls.size }
   claim if succeeds { pause.calls.size == 2 * route.size() + 1 }
 
@@ -46,7 +46,7 @@ pub fn stroll(route: Route, is_heard: Bool = true) {
   for done, stop in route.ledges.map(it => cliff.position(it)) + [cliff.summit] {
     invariant leap_to.calls.size == done and pause.calls.size == max(2 * done - 1, 0)
 
-    if done > 0 { await pause(time_on_ledge) }
+    if done > 0 { await pause(pace.time_on_ledge) }
     leap_to(stop)
     await pause(time_in_air)
     if is_heard { sound.hoofbeat() }
@@ -59,8 +59,16 @@ fn pause(time: Duration) { await sleep(time) }
 fn leap_to(stop: Point) { @trail.push(stop) }
 
 // It leaps and rests by turns.
-spec fn timetable(pauses_so_far: Int) -> Duration {
-  if pauses_so_far % 2 == 1 { time_on_ledge } else { time_in_air }
+spec fn timetable(pauses_so_far: Int, pace: Pace) -> Duration {
+  if pauses_so_far % 2 == 1 { time_between_leaps(pace) - 400ms } else { 400ms }
+}
+
+spec fn time_between_leaps(pace: Pace) -> Duration {
+  match pace {
+    :gentle => 1500ms
+    :steady => 1s
+    :brisk => 700ms
+  }
 }
 
 spec fn stop_after(leaps: Int, route: Route) -> Point {

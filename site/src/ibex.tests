@@ -2,18 +2,19 @@ import json
 import random
 import test_tabs { BrowserTab, css, open_tab, wait }
 import ./outing { Outing }
-import ./player { heading, is_standing_at, resume, watch }
+import ./player { choose_pace, heading, is_standing_at, resume, watch }
 import ./progress { Progress }
 
 with test_tabs
 
 fn is_at(tab: BrowserTab, place: Point) -> Bool { is_standing_at(tab, "ibex", place.x, place.y) }
 
-// The ibex leaps once a second, to the millisecond, and her turn comes as it lands on the summit.
-fn expect_even_stroll(tab: BrowserTab, route: Route) {
+// The ibex waits a second, and then its leaps are so far apart, to the millisecond. Her turn comes
+// as it lands on the summit.
+pub fn expect_even_stroll(tab: BrowserTab, route: Route, apart: Duration = 1s) {
   var here = cliff.meadow
   for next in route.ledges.map(it => cliff.position(it)) + [cliff.summit] {
-    wait(999ms)
+    wait((if here == cliff.meadow { 1s } else { apart }) - 1ms)
     expect is_at(tab, here)
     wait(1ms)
     expect is_at(tab, next)
@@ -27,12 +28,15 @@ fn expect_even_stroll(tab: BrowserTab, route: Route) {
 }
 
 test "the ibex takes the route that was set, at one pace for every kind, length and direction" {
-  set_time_limit(3m)
+  set_time_limit(6m)
   tab = open_tab("/")
+  (pace, apart) = each((Pace.gentle, 1500ms), (Pace.steady, 1s), (Pace.brisk, 700ms))
+  choose_pace(tab, pace.label)
   var rng = random.new(1)
   var outing = Outing(edit rng), shown = 0
   while outing.underway?.next_climb() is some(climb) {
-    expect_even_stroll(tab, resume(tab, outing))
+    expect_even_stroll(tab, resume(tab, outing), apart: apart)
+    outing.offer_pace(pace)
     outing.record(climb.wanted(), edit rng)
     shown += 1
   }

@@ -34,6 +34,34 @@ pub fn tap_all(tab: BrowserTab, ledges: [Ledge]) {
   for ledge in ledges { tab.click(name_of(ledge)) }
 }
 
+pub fn pace_shown(tab: BrowserTab) -> Text { tab.texts(css(".pace-button")).join("") }
+
+// Presses the pace button until it shows this pace.
+pub fn choose_pace(tab: BrowserTab, pace: Str) {
+  for _ in 0..2 {
+    if pace_shown(tab) != "Pace {pace}" { tab.click(css(".pace-button")) }
+  }
+
+  expect pace_shown(tab) == "Pace {pace}"
+}
+
+// Watches at any pace, and gives the ledges that the ibex stood on. Her turn has to come after just
+// this long.
+pub fn watch_for(tab: BrowserTab, time: Duration) -> List<Ledge> {
+  var seen = List<Ledge>(), left = time - 1ms
+  while left > 0ms {
+    step = min(left, 600ms)
+    wait(step)
+    left -= step
+    if ledge_under(tab, "ibex") is some(ledge) and seen.last() != ledge { seen.push(ledge) }
+  }
+
+  expect heading(tab) == "Watch the ibex"
+  wait(1ms)
+  expect heading(tab) == "Your turn 0 tapped"
+  seen
+}
+
 // Presses the guide's main button, whatever it says.
 pub fn press_on(tab: BrowserTab) { tab.click(css(".guide .primary")) }
 

@@ -1,0 +1,15 @@
+// The pace that she has chosen. It has a key of its own, so that choosing can't disturb an outing
+// or a trial, and erasing the logbook can't take it.
+import storage
+import ./pace { Pace }
+
+live saved = storage.slot("pace", Pace.steady)
+pub live chosen = @saved.value
+
+table next_after(pace: Pace) -> Pace {
+  :gentle => :steady
+  :steady => :brisk
+  :brisk  => :gentle
+}
+
+pub fn choose_next() { @saved.set(next_after(@chosen)) }
