@@ -4,7 +4,7 @@ import ./diagnosis
 import ./findings { Headline, Suspects }
 import ./offer { TrialOffer }
 import ./outing { Outing }
-import ./round { Round, kinds_for }
+import ./round { Round, kinds_for, shared_pace }
 import ./sketch { Thumbnail }
 import ./spans { Spans, span_text }
 import ./trio { longest }
@@ -16,6 +16,7 @@ pub view Card(outing: Outing) {
   <section>
     <h3>
       "Your span " <small>"The most ledges that you followed cleanly, out of {longest}"</small>
+      <PaceTag rounds={outing.rounds}/>
     </h3>
     <Spans outing={outing}/>
   </section>
@@ -32,6 +33,12 @@ pub view Card(outing: Outing) {
       </section>
     }
   }
+}
+
+pub fn pace_text(rounds: [Round]) -> Text { "{shared_pace(rounds)?.label else "Mixed"} pace" }
+
+pub view PaceTag(rounds: List<Round>) {
+  <span class="pace">{pace_text(rounds)}</span>
 }
 
 pub view Gallery(rounds: List<Round>) {
@@ -70,5 +77,6 @@ pub fn as_text(outing: Outing) -> Text {
     lines.push("{direction.label}: {each_span.join(", ")}")
   }
 
+  lines.push(pace_text(outing.rounds))
   lines.join("\n")
 }

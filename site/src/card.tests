@@ -44,6 +44,7 @@ test "the card of a climber who is thrown by crossings" {
     Follow the Ibex: Crossings make you fall.
     Going up: tidy 6, tangled 4, leaping 5
     Going down: tidy 5, tangled <4
+    Steady pace
     """
 
   tab.click("Climb again")

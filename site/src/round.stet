@@ -144,3 +144,13 @@ pub fn Round.has_fall(self) -> Bool {
 
   Kind.all.any(kind => @climb(kind) is not none and not @is_clean(kind))
 }
+
+// The pace of all these rounds, unless they differ.
+pub fn shared_pace(rounds: [Round]) -> Pace? {
+  claim every pace: Pace {
+    (result == pace) == (not rounds.is_empty() and every round in rounds { round.pace == pace })
+  }
+
+  first = try rounds.first()
+  if rounds.all(round => round.pace == first.pace) { first.pace } else { none }
+}

@@ -1,5 +1,5 @@
 // The card that sums up a trial.
-import ./card { Gallery }
+import ./card { Gallery, PaceTag, pace_text }
 import ./trial { Trial, Verdict, lead_to_convict }
 
 const warning = "A slight weakness can be missed."
@@ -32,6 +32,7 @@ pub view TrialCard(trial: Trial) {
     <h3>
       "How the {twin.name} routes went "
       <small>"Against their tidy twins, in {trial.pairs.size.with_noun("pair")}"</small>
+      <PaceTag rounds={trial.pairs}/>
     </h3>
     <dl class="score">
       <div><dt>"Worse "</dt><dd>{@score.times_worse()}</dd></div>
@@ -59,5 +60,6 @@ pub fn as_text(trial: Trial) -> Text {
     Follow the Ibex, a trial of {trial.suspect.noun}: {headline(trial)}.{caveat}
     {twin.label} against tidy: worse {score.times_worse()}, better {score.times_better()}, level {score.times_level()}
     Mistakes: tidy {score.tidy_mistakes()}, {twin.name} {score.twin_mistakes()}
+    {pace_text(trial.pairs)}
     """
 }

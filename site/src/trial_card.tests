@@ -72,6 +72,7 @@ test "a trial's card has its verdict, its counts, and every pair in order" {
     Follow the Ibex, a trial of crossings: No case against crossings. A slight weakness can be missed.
     Tangled against tidy: worse 1, better 4, level 3
     Mistakes: tidy 9, tangled 5
+    Steady pace
     """
 }
 
