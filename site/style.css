@@ -44,7 +44,7 @@ p { margin: 0; text-wrap: wrap }
 
 .world > header {
   position: absolute;
-  z-index: 1;
+  z-index: 2;
   inset: 0 0 auto;
   display: flex;
   align-items: center;

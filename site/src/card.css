@@ -8,4 +8,10 @@ figcaption { margin-top: 0.1rem; color: var(--muted-foreground); font-size: 0.75
 .fell { --shaded-paper: #fadfd5 }
 .fell figcaption { color: var(--primary-text); font-weight: 600 }
 
-.pace { padding: 0.2rem 0.7rem; border-radius: 1rem; background: var(--shaded-paper); font: 600 0.85rem var(--font-sans) }
+.pace {
+  margin-top: 0.3rem;
+  padding: 0.2rem 0.7rem;
+  border-radius: 1rem;
+  background: var(--shaded-paper);
+  font: 600 0.85rem var(--font-sans);
+}

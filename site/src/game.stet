@@ -7,6 +7,7 @@ import ./cliff { Ledge }
 import ./ibex
 import ./logbook { Finished }
 import ./outing { Outing }
+import ./pace { Pace }
 import ./pacing
 import ./progress { Bookmark, Overtaken, Progress }
 import ./round { Round }
@@ -86,6 +87,16 @@ pub live direction: Direction = match @screen {
   :overtaken(_, last_direction) => last_direction
   :welcome | :card(_) | :logbook => :up
 }
+
+// The pace of a round that she's partway through. One whose route is left unanswered will start
+// over, and so is free to take another.
+pub live held_pace: Pace? = match @stored.value.bookmark() {
+  some(due) if due.showing is none and not due.round.answers.is_empty() => due.round.pace
+  some(due) if due.showing is not none and due == @bookmark and @has_route_in_hand => due.round.pace
+  else => none
+}
+
+live has_route_in_hand = @phase is some(:watching | :climbing)
 
 // Until she answers, the route on the screen is the one that her answer will be kept against.
 tested claim if @attempt is some(current)

@@ -42,12 +42,19 @@ pub view Header() {
 
 // A list to choose from would open over the cliff, and take the arrow keys from the ledges.
 view PaceButton() {
-  <button
-    class="ghost pace-button"
-    aria-label="Pace: {pacing.chosen.label}"
-    title="Change the ibex's pace"
-    on.click={pacing.choose_next()}
-  >
-    <small>"Pace "</small>{pacing.chosen.label}
-  </button>
+  <div class="pace-control">
+    <button
+      class="ghost pace-button"
+      aria-label="Pace: {pacing.chosen.label}"
+      title="Change the ibex's pace"
+      on.click={pacing.choose_next()}
+    >
+      <small>"Pace "</small>{pacing.chosen.label}
+    </button>
+    <div aria-live="polite">
+      if game.held_pace is some(held) and held != pacing.chosen and game.venture is some(venture) {
+        <p class="pace-note">"This {venture.part} stays {held.label}"</p>
+      }
+    </div>
+  </div>
 }

@@ -9,6 +9,7 @@ test "the ibex waits while she reads the help" {
   tab.click("How it works")
   expect tab.texts(css(".examples strong")) == ["Tidy", "Tangled", "Leaping"]
   expect tab.has_text(css(".help"), "you can put crossings or long leaps on trial")
+  expect tab.has_text(css(".help"), "1.5 seconds at Gentle, 1 at Steady and 0.7 at Brisk")
   wait(1m)
   tab.click("Got it")
 

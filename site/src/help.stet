@@ -45,6 +45,9 @@ pub view Help(on.close) {
       <p>
         "After an outing, you can put crossings or long leaps on trial. You climb pairs at your own level, each a tidy route and its twin. The shape is blamed once the twin has gone worse {lead_to_convict} more times than it has gone better. There's no case if it goes better {times_better_to_clear} times, or can't get that lead within {most_pairs} pairs."
       </p>
+      <p>
+        "The Pace button sets how far apart the ibex's leaps are: 1.5 seconds at Gentle, 1 at Steady and 0.7 at Brisk. Routes that are compared share a pace, so a change in the middle of a round or a pair waits for the next. Your card says which pace you climbed at."
+      </p>
       <div class="wide-only">
         <p>"The arrow keys move among the ledges, and Enter taps one."</p>
         <shortcuts.Sheet commands={keys.commands}/>

@@ -5,7 +5,7 @@ import ./cliff
 import ./history { entry_with, open_logbook }
 import ./ibex { expect_even_stroll }
 import ./logbook { erase_in }
-import ./one_look { interrupt, routes_underway }
+import ./one_look { Interruption, interrupt, routes_underway }
 import ./player {
   answer, choose_pace, heading, is_standing_at, ledge_under, pace_shown, press_on, stage, tap_all,
   watch, watch_for,
@@ -19,6 +19,8 @@ fn route_due(tab: BrowserTab) -> Route {
   stored = json.decode<Progress>(tab.stored(:local, "outing") else "")
   stored.underway()?.next_climb()?.route else panic("a route is due")
 }
+
+fn note(tab: BrowserTab) -> Text { tab.texts(css(".pace-note")).join("") }
 
 // The ibex on the first screen has just been put in the meadow.
 fn expect_first_leaps(tab: BrowserTab, apart: Duration) {
@@ -167,6 +169,53 @@ test "an outing or a trial from before there were paces finishes its round at St
 
   press_on(tab)
   expect watch_for(tab, next_turn).size == next_length
+}
+
+test "she's told that her choice has to wait, for just as long as it does" {
+  set_time_limit(2m)
+  (tab, other) = (open_tab("/"), open_tab("/"))
+  press_on(tab)
+  choose_pace(tab, "Brisk")
+  expect note(tab) == ""
+  wait(1s)
+  choose_pace(tab, "Gentle")
+  expect note(tab) == "This round stays Brisk"
+  answer(tab, watch_for(tab, 3200ms))
+  expect note(tab) == "This round stays Brisk" and note(other) == note(tab)
+  choose_pace(tab, "Brisk")
+  expect note(tab) == ""
+
+  choose_pace(tab, "Steady")
+  press_on(tab)
+  answer(tab, watch_for(tab, 4200ms))
+  press_on(tab)
+  wait(1s)
+  expect note(tab) == "This round stays Brisk"
+  if each(false, true) {
+    answer(tab, watch_for(tab, 3200ms))
+  } else {
+    _ = interrupt(tab, each(Interruption.hiding, :reload))
+  }
+
+  expect note(tab) == "" and note(other) == ""
+}
+
+test "neither the header nor its note covers a ledge or the summit" {
+  set_time_limit(2m)
+  tab = open_tab("/")
+  (width, height) = each((320, 568), (740, 360), (800, 360), (800, 600))
+  tab.resize(width, height)
+  tab.store(:local, "outing", trial_before_paces)
+  tab.reload()
+  choose_pace(tab, "Gentle")
+  press_on(tab)
+  tap_all(tab, watch(tab))
+
+  targets = tab.bounding_boxes(css(".ledge .reach, .goal .sign"))
+  expect note(tab) == "This pair stays Steady" and not tab.overflows_horizontally(css("html"))
+  for box in tab.bounding_boxes(css("header button, .pace-note")) {
+    expect not targets.any(target => target.overlaps(box)) and box.x + box.width <= F64(width)
+  }
 }
 
 test "the keyboard alone reaches every pace from the first screen" {
