@@ -6,6 +6,8 @@ import ./header { Header }
 import ./keys
 import ./logbook
 import ./outing
+import ./progress
+import ./round
 import ./scene { Scene }
 import ./sheet { CardSheet, LogbookSheet, TrialSheet }
 import ./trial
@@ -20,6 +22,9 @@ claim before trial.Trial.stop_early() { dialog.confirm returned true }
 // Only finishing a climb adds an answer to either.
 claim never uses outing.Outing.record except [game.finish]
 claim never uses trial.Trial.record except [game.finish]
+
+// And only showing a route settles a round's pace.
+claim never uses round.Round.paced except [progress.Progress.show]
 
 view Page() {
   <div class="world" class.evening={game.direction == :down} on.keydown={keys.press(event)}>
