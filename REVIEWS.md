@@ -34,3 +34,36 @@ I tried each of these, and each could hurt a player.
 - **A reload throws away an answer that's going badly.** I tapped a wrong ledge, reloaded, and climbed the new round cleanly. The card said "You followed the ibex without a single mistake".
 - **A route can come back within one outing.** In eight tries at the first round, one tangled route was set twice, so she may get a second look at it.
 - **One big slip hides a steady weakness.** Tangled routes went worse in 6 rounds and better in 1, where she topped out after one ledge of a tidy route of ten. Crossings got "No sign", since tidy routes drew more mistakes in all, and the card blamed length.
+
+## 2027-01-09, a second look, at 89a5b52
+
+I drove the built page in Chromium, and looked where the review above didn't. The code hasn't changed since, so its findings stand. Most runs had the page's timers sped up.
+
+I tried storage that fills and is then freed, in one tab and in two, Erase with storage full, zoom and large text on an upright phone, overlapping touches, other keyboard layouts and time zones, dark mode, forced colors, reduced motion, printing, plain HTTP, the screen reader's commentary, a stall of three seconds while the ibex climbs, and sorting and paging 130 outings and 130 trials.
+
+These checks found nothing:
+- About 4,000 random actions in two tabs, with room in storage, gave no panic, no wrong mark, and no round lost or logged twice.
+- 280 new rounds, 40 of each length, were all matched by my own measurement from the meadow to the summit. None took 0.1 seconds to set.
+- Swapped, moved, added, repeated and reversed answers were marked as README.md says. My own sum for a trial's false convictions also gave 5.74%.
+
+### Bugs
+
+**1. After a failed save and a visit to another tab, an outing is logged twice, and later rounds are lost though there's room.**
+- Input: in tab A, finish the first round. Fill storage, climb one more route, dismiss the notice, and free the space. In tab B, carry on, finish the round of 5 and end the outing. Close B, and go back to A.
+- Right answer: A knows that the outing has ended, and offers "Start climbing", as it does if storage was never full. README.md says that an outing is "logged once, whichever tab ends it". Its limit on full storage only warns that a reload goes back to what was last saved.
+- What it did: A still offered "Next route" and "End outing". I fell from its two remaining routes, and ended it there too. After a reload the logbook listed two outings with the very same first round, with tidy spans of 5 and 4, and judged them together as "your last 2 outings". Ending it in A at once also logs it twice.
+- A also stops saving its unfinished outings, with no new notice. I pressed "Climb again" there, finished two rounds and reloaded. They were gone, and it offered "Start climbing".
+- It's rare, since it needs both full storage and a second tab. With one tab, two outings that I ended while storage was full were each logged once, at my first answer after there was room.
+
+**2. On an upright phone with large text or zoom, the guide covers the lowest ledges during her turn.**
+- Input: a phone of 390 by 664 at 200% zoom, which is a window of 195 by 332. Or 320 by 454, with the browser's font size at 24. Press "Start climbing", and wait for "Your turn".
+- Right answer: she can see and tap every ledge. Every route starts on the lowest tier.
+- What it did: the guide hid that tier, and a tap on the middle of each of its four ledges did nothing, so the route couldn't be followed by finger. The sound button was off the screen too. At 375 by 553 with a font size of 24, one of the four taps missed. This isn't bug 2 above, since the window is upright and the cliff is drawn. At the usual text size no ledge was hidden at 320 pixels wide, going up or down.
+
+### Gaps for the owner to decide
+
+- **Erase removes other pages' data.** I stored the keys `logbook-app:flights` and `logbooks`, as another page on the same host might. "Erase logbook" deleted both. It matters only if the game shares its host.
+- **Two taps that overlap are both dropped.** I tapped the right four ledges, but put a second thumb on the third 20 ms before lifting the first from the second. It showed "2 tapped", and topping out gave "2 mistakes", for skipping ledges 2 and 3. A quick player with two thumbs could be marked down for it.
+- **A tab whose save to the logbook failed can show a stale logbook.** After there was room again, it left out an outing that another tab had logged, with no notice, until I reloaded. Nothing was lost.
+- **A route card can't be printed whole.** It comes out as one page. The print layout is cut off at the height of the window, before "Your routes".
+- **Two slight troubles with the keyboard.** On a Russian layout the F key doesn't finish a climb. And at 1280 by 720, Tab in the logbook can put the focus on an outing that's wholly hidden behind the buttons at the bottom.
