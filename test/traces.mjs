@@ -118,6 +118,21 @@ const inputs = {
     };
   },
 
+  // Her other thumb is on a ledge during each tap, and the keyboard's cursor was on show before.
+  async thumbs(page, untouched) {
+    await page.press("ArrowUp");
+    const tap = async (ledge) => {
+      const resting = { id: 1, ...(await page.middleOf("#ledge-7 .reach")) };
+      const tapping = { id: 2, ...(await page.middleOf(`#ledge-${ledge} .reach`)) };
+      await page.send("Input.dispatchTouchEvent", { type: "touchStart", touchPoints: [resting] });
+      await page.send("Input.dispatchTouchEvent", { type: "touchStart", touchPoints: [resting, tapping] });
+      await page.send("Input.dispatchTouchEvent", { type: "touchEnd", touchPoints: [tapping] });
+      await page.send("Input.dispatchTouchEvent", { type: "touchCancel", touchPoints: [] });
+    };
+
+    return { ...(await inputs.finger(page, untouched)), tap };
+  },
+
   // The cursor goes back each time to the corner where it first appeared.
   async keyboard(page, untouched, direction) {
     const corner = direction === "up" ? 0 : 12;

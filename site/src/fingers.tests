@@ -1,9 +1,11 @@
 // Taps by one finger or several.
 import json
+import random
 import test_tabs { BrowserTab, css, open_blank_tab, wait }
 import ./cliff { Ledge }
 import ./history { entry_with }
 import ./player { answer, fall_three_times, heading, press_on, watch }
+import ./progress { Progress }
 
 with test_tabs
 
@@ -93,4 +95,71 @@ test "a pinch or a swipe taps nothing, and the next tap counts" {
 
   touch(tab, 5)
   expect heading(tab) == "Your turn 1 tapped"
+}
+
+// A finger that's down. It's still a tap if it's on a ledge, and nothing has slid since it landed.
+data Held { finger: Int, ledge: Ledge, is_tap: Bool }
+
+// Her hands do things at random. This gives the ledges that she has tapped, in order.
+fn fidget(tab: BrowserTab, seed: Int) -> List<Ledge> {
+  var rng = random.new(seed)
+  var held = List<Held>(), tapped = List<Ledge>()
+  while tapped.size < 12 or not held.is_empty() {
+    wait(20ms)
+    if tapped.size < 12 and rng.below(3) >= held.size {
+      finger = [1, 2, 3].first_where(it => not held.any(other => other.finger == it))
+        else panic("she has a finger free")
+      ledge = Ledge(rng.below(cliff.ledge_count))
+      is_tap = rng.below(6) > 0
+      if is_tap { put_down(tab, finger, ledge) } else { rest_on_sky(tab, finger) }
+      held.push(Held { finger, ledge, is_tap })
+      continue
+    }
+
+    at = rng.below(held.size)
+    chosen = copy held[at]
+    match rng.below(12) {
+      0 => {
+        tab.cancel_touch()
+        held = []
+      }
+      // A swipe, whose finger stays on the screen.
+      1 | 2 if held.size == 1 and chosen.is_tap => {
+        slide(tab, chosen.finger, chosen.ledge, 0.0, -70.0)
+        held[at].is_tap = false
+      }
+      // A pinch, in which just this finger moves.
+      1 | 2 if chosen.is_tap => {
+        slide(tab, chosen.finger, chosen.ledge, 0.0, -70.0)
+        for it in held { tab.finger_up(finger: it.finger) }
+        held = []
+      }
+      // No finger is ever quite still.
+      3 | 4 | 5 if chosen.is_tap => slide(tab, chosen.finger, chosen.ledge, 3.0, 2.0)
+      else => {
+        tab.finger_up(finger: chosen.finger)
+        _ = held.remove(at)
+        if chosen.is_tap and tapped.last() != chosen.ledge { tapped.push(chosen.ledge) }
+      }
+    }
+
+    expect heading(tab) == "Your turn {tapped.size} tapped"
+  }
+
+  tapped
+}
+
+fn rest_on_sky(tab: BrowserTab, finger: Int) {
+  tab.finger_down(css(".world"), 20.0 * F64(finger), 90.0, finger: finger)
+}
+
+test "however her fingers overlap, her answer is the ledges that she tapped, as she lifted them" {
+  set_time_limit(5m)
+  tab = open_phone()
+  _ = take_turn(tab, :up)
+  tapped = fidget(tab, each(0..8))
+  answer(tab, [])
+
+  saved = json.decode<Progress>(tab.stored(:local, "outing") else "")
+  expect saved.underway()?.answers.first() == tapped
 }
