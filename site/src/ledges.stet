@@ -31,6 +31,12 @@ pub fn focus(ledge: Ledge) {
   Window.focus("ledge-{ledge}")
 }
 
+// Leaves the focus as a click on this ledge would.
+pub fn focus_unseen(ledge: Ledge) {
+  hide_cursor()
+  Window.focus("ledge-{ledge}")
+}
+
 // The arrow keys move the focus along a tier, or to the next one.
 fn steer(event: KeyEvent, from: Ledge) {
   if is_for_browser(event) { return }

@@ -2,6 +2,7 @@
 import ./climb { Climb, Direction }
 import ./cliff
 import ./figures { Climber, Ibex }
+import ./fingers { Fingers }
 import ./game
 import ./geometry { Point }
 import ./hopper { Hopper }
@@ -58,6 +59,7 @@ pub view Scene() {
       <Player/>
     </svg>
   </div>
+  if game.phase == :climbing { <Fingers/> }
   <p id="commentary" class="sr-only" aria-live="assertive">
     if game.phase == :watching and ibex.ledge is some(ledge) { {ledges.name_of(ledge)} }
     if game.phase == :climbing { "Your turn" }
