@@ -175,6 +175,12 @@ class Page {
     }
   }
 
+  // `fontSize` is the browser's own setting, which is usually 16.
+  async resize({ width, height, fontSize = 16 }, isPhone = true) {
+    await this.send("Page.setFontSizes", { fontSizes: { standard: fontSize } });
+    await this.send("Emulation.setDeviceMetricsOverride", { width, height, deviceScaleFactor: 1, mobile: isPhone });
+  }
+
   async visitAnotherTab() {
     const { targetId } = await this.send("Target.createTarget", { url: "about:blank" });
     await this.waitUntil(() => document.hidden);
@@ -197,8 +203,7 @@ export async function withPage({ kind, direction, length = 4, isPhone = false },
     const { sessionId } = await send("Target.attachToTarget", { targetId, flatten: true });
     const page = new Page((method, params) => send(method, params, sessionId));
 
-    const size = isPhone ? { width: 390, height: 760 } : { width: 1000, height: 640 };
-    await page.send("Emulation.setDeviceMetricsOverride", { ...size, deviceScaleFactor: 1, mobile: isPhone });
+    await page.resize(isPhone ? { width: 390, height: 760 } : { width: 1000, height: 640 }, isPhone);
     if (isPhone) await page.send("Emulation.setTouchEmulationEnabled", { enabled: true });
 
     const saved = JSON.stringify({ outing: outingAt(kind, direction, length) });
