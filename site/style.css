@@ -24,8 +24,8 @@ p { margin: 0; text-wrap: wrap }
   --far-range: #b4c3dc;
   --near-range: #93a8c4;
   --ledge: #f3e6cd;
-  --guide-width: 23rem;
 
+  container: world / size;
   position: relative;
   height: 100dvh;
   overflow: clip;
@@ -57,9 +57,12 @@ p { margin: 0; text-wrap: wrap }
   & h1 { margin-right: auto; font-size: 1.75rem }
 }
 
+/* Beside the guide, the cliff always keeps a share of the width. */
 .world > main {
+  --guide-width: 23rem;
+
   display: grid;
-  grid-template: 100% / minmax(0, 54rem) var(--guide-width);
+  grid-template: 100% / minmax(0, 54rem) min(var(--guide-width), 62%);
   justify-content: center;
   height: 100%;
   padding-inline: 1.5rem;
@@ -99,36 +102,84 @@ p { margin: 0; text-wrap: wrap }
   text-transform: uppercase;
 }
 
-@media (max-height: 520px) {
-  .world { --guide-width: 20rem }
+/* These limits are in rem, since large text needs as much care as a small window. */
+@container world (max-height: 32.5rem) {
   .world > header { padding: 0.25rem 0.75rem }
-  .world > header h1 { font-size: 1.1rem }
+  .world > header h1 { font-size: 1.1rem; pointer-events: none }
+  .world > main { --guide-width: 20rem }
   .guide { align-self: end; max-height: calc(100% - 3.5rem); margin-bottom: 0.5rem; padding: 1rem }
 }
 
-/* On an upright screen the guide is a sheet below the cliff. It grows over the cliff when it needs
-   more room, so that the ledges never move. */
-@media (orientation: portrait) {
+/* On an upright screen the guide is a sheet below the cliff. Between routes it grows over the cliff
+   when it needs more room, so that the ledges never move. */
+@container world (orientation: portrait) {
   .world > header { padding: 0.25rem 0.5rem 0.25rem 1rem }
   .world > header h1 { font-size: 1.25rem }
-  .world > main { grid-template: 100% / 100%; padding: 2.5rem 0 10.5rem }
+
+  .world > main {
+    --guide-height: 10.5rem;
+
+    grid-template: 100% / 100%;
+    padding: 2.5rem 0 var(--guide-height);
+  }
 
   .guide {
     position: absolute;
     inset: auto 0 0;
     gap: 0.3rem;
-    min-height: 10.5rem;
+    min-height: var(--guide-height);
     max-height: calc(100% - 3rem);
+    margin: 0;
     padding: 0.8rem max(1rem, 50% - 16rem);
     border-radius: 18px 18px 0 0;
     font-size: 0.95rem;
 
     & h2 { font-size: 1.35rem }
   }
+
+  .guide.mid-route { height: var(--guide-height); line-height: 1.15 }
 }
 
 /* A small phone has room for five buttons only if the title takes two lines. */
-@media (max-width: 26rem) {
+@container world (max-width: 26rem) {
   .world > header { gap: 0; padding-inline: 0.75rem 0.125rem }
   .world > header h1 { font-size: 1.1rem; line-height: 1; text-wrap: balance }
+}
+
+/* Any narrower, and it has no room for the title. */
+@container world (width < 20rem) {
+  .world > header { justify-content: end; padding-inline: 0.125rem }
+  .world > header h1 { position: absolute; width: 1px; height: 1px; overflow: clip; clip-path: inset(50%) }
+  .world > header > button { flex: 0 1 2.75rem; min-width: 0; padding-inline: 0 }
+}
+
+/* Where the guide is cramped, its words close up, so that the cliff needn't. */
+@container world (width < 20rem) or (height < 18rem)
+  or ((width < 32rem) and ((height < 24rem) or (orientation: landscape))) {
+  /* A cliff of 156 pixels has targets of 24 by 18. */
+  .world > main { --guide-height: clamp(6rem, 100cqh - 2.5rem - 156px, 8.5rem) }
+
+  .guide {
+    gap: 0.2rem;
+    min-height: var(--guide-height);
+    padding: 0.4rem 0.5rem;
+    font-size: 0.8rem;
+    line-height: 1.15;
+
+    & .eyebrow { font-size: 0.7rem; letter-spacing: 0; text-transform: none }
+    & h2 { font-size: 1.05rem; line-height: 1.15 }
+    & h2 small { font-size: 0.8rem }
+    & footer { gap: 0.25rem; padding-top: 0; background: var(--paper); box-shadow: 0 0.4rem var(--paper) }
+    & div.review { grid-template-columns: 2fr 3fr; gap: 0.4rem }
+    & :is(.notes, .notes *, p.standing) { font-size: 0.8rem; line-height: 1.15 }
+  }
+
+  .world main footer button { min-height: 2.25rem; padding: 0 0.3rem; font-size: 0.85rem; white-space: normal }
+  .world .paper footer { gap: 0.25rem; padding-block: 0.3rem }
+  .world dialog { padding: 0.6rem; font-size: 0.85rem }
+}
+
+@container world (width < 32rem) and (orientation: landscape) {
+  .world > main { grid-template-columns: 1fr 58%; padding: 2.5rem 0.25rem 0 }
+  .guide { max-height: calc(100% - 1rem) }
 }

@@ -17,10 +17,10 @@ const windows = [
   { width: 568, height: 232, targetWidth: 36.2 },
 ];
 
-// She may scroll a dialog or a sheet to its button. The page would drop too quick a second press.
+// She may scroll the help to its button. The page would drop too quick a second press in the same place.
 async function press(page, selector) {
   await sleep(600);
-  await page.run((it) => document.querySelector(it).closest("dialog") && document.querySelector(it).scrollIntoView(), selector);
+  await page.run((it) => document.querySelector(`dialog ${it}`)?.scrollIntoView(), selector);
   await page.touch(selector);
 }
 

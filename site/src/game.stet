@@ -96,7 +96,7 @@ pub live held_pace: Pace? = match @stored.value.bookmark() {
   else => none
 }
 
-live has_route_in_hand = @phase is some(:watching | :climbing)
+pub live has_route_in_hand = @phase is some(:watching | :climbing)
 
 // Until she answers, the route on the screen is the one that her answer will be kept against.
 tested claim if @attempt is some(current)

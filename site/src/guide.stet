@@ -5,7 +5,7 @@ import ./game { Attempt, Cause, Venture }
 import ./review { Review }
 
 pub view Guide() {
-  <section class="guide" aria-label="Guide" tabindex="-1">
+  <section class="guide" class.mid-route={game.has_route_in_hand} aria-label="Guide" tabindex="-1">
     match game.screen {
       :welcome => <Welcome/>
       :turnaround => <Turnaround/>

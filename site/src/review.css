@@ -9,7 +9,7 @@
 .slips li { margin: 0 }
 .key { color: var(--primary-text); font-size: 0.8rem }
 
-@media (orientation: portrait), (max-height: 620px) {
+@container world (orientation: portrait) or (max-height: 38.75rem) {
   .review { grid-template-columns: 1fr 1fr; gap: 0.75rem }
   .notes { gap: 0.3rem; line-height: 1.3 }
 }

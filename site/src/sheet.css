@@ -34,6 +34,6 @@ footer {
 
 footer button { min-height: 2.75rem; font-size: 1rem }
 
-@media (orientation: portrait), (max-height: 520px) {
+@container world (orientation: portrait) or (max-height: 32.5rem) {
   .desk { top: 3rem }
 }
