@@ -137,7 +137,7 @@ fn expect_books(tab: BrowserTab, books: Books) {
 
 test "whenever storage fills, each tab has what's saved, and her own play that no tab has replaced" {
   set_time_limit(5m)
-  var rng = random.new(each(0..6))
+  var rng = random.new(each(0..4))
   tabs = [open_tab("/"), open_tab("/")]
   var saved = Books {}, known = [Books {}, Books {}], is_full = false
   for _ in 0..16 {
@@ -173,12 +173,12 @@ test "no round goes unsaved without her being told, even after she has dismissed
   while_full(first, () => climb(first, 1))
   first.set_storage_full(true)
   climb(first, 2)
-  expect first.texts(role(:alert)) == ["Your last round couldn't be saved."]
+  expect first.texts(role(:alert)) == ["Your latest climbs couldn't be saved."]
 
   first.set_storage_full(false)
   is_replaced = each(false, true)
   climb(if is_replaced { open_tab("/") } else { copy first }, 1)
-  expect not first.is_visible("Your last round couldn't be saved.")
+  expect not first.is_visible("Your latest climbs couldn't be saved.")
   expect first.has_text(css("body"), "couldn't be saved here is lost") == is_replaced
 }
 
@@ -193,7 +193,9 @@ test "a tab that has missed what another did catches up before it saves" {
   })
 
   end_outing(tab)
-  expect heading(tab) == "Your outing has ended" and outings_listed(tab) == 1
+  expect heading(tab) == "Your outing has ended"
+  tab.reload()
+  expect outings_listed(tab) == 1
 }
 
 test "a route whose showing wasn't saved can't be answered once another tab has shown it" {

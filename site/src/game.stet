@@ -1,7 +1,7 @@
 // What's happening on the page, and every way in which that can change.
 import random { Rng }
-import storage
 import widgets/dialog
+import widgets/toasts
 import ./climb { Climb, Direction, Taps }
 import ./cliff { Ledge }
 import ./ibex
@@ -13,6 +13,7 @@ import ./progress { Bookmark, Overtaken, Progress }
 import ./round { Round }
 import ./setter
 import ./shape { Shape }
+import ./sharing { shared_progress }
 import ./sound
 import ./trial { Trial }
 import ./trio { Kind }
@@ -58,7 +59,10 @@ pub type Screen =
 
 // Every change goes through `change`, which starts from what's stored, since a tab may not have
 // heard what another has done.
-live stored = storage.slot("outing", Progress(), on.outside_change: notice_other_tab())
+live stored =
+  shared_progress(on.outside_change: notice_other_tab(), on.overruled: drop_unsaved_play(value))
+
+pub live has_unsaved_rounds = @stored.has_unsaved_rounds
 pub live underway: Round? = @stored.value.underway()
 pub live trial: Trial? = @stored.value.trial
 
@@ -74,6 +78,9 @@ pub var screen = first_screen()
 
 // Where the outing or trial stood for this tab's latest attempt, unless that was practice.
 var bookmark: Bookmark? = none
+
+// How often play that this tab couldn't save has given way to another tab's.
+var times_overruled = 0
 
 // The outing or trial that her latest answer ended, if it did.
 pub var latest: Finished? = none
@@ -129,6 +136,9 @@ pub fn open_card(finished: Finished) { @screen = :card(finished) }
 // An outing or a trial goes into the logbook the moment that it's over, in case she never opens its
 // card. If there's no room, it's tried again as each tab opens.
 fn log_finished() {
+  // Until its end is saved, another tab could end it too.
+  if not @stored.is_saved { return }
+
   for entry in copy @stored.value.unlogged {
     if logbook.outing_shelf.add(entry) { @stored.change(it => it.forget([entry], [])) }
   }
@@ -140,6 +150,10 @@ fn log_finished() {
 
 task log_leftovers { log_finished() }
 
+// The logbook also lists whatever is waiting for room in it.
+pub live outings = logbook.outing_shelf.entries_with(@stored.value.unlogged)
+pub live trials = logbook.trial_shelf.entries_with(@stored.value.unlogged_trials)
+
 pub fn erase_logbook() {
   logbook.erase()
   @stored.change(it => it.forget(copy it.unlogged, copy it.unlogged_trials))
@@ -149,6 +163,20 @@ fn notice_other_tab() {
   if @screen is :welcome | :turnaround { return set_out() }
   if @phase is none | some(:finishing | :reviewing) { return }
   if @bookmark is not none and @stored.value.bookmark() != @bookmark { give_way() }
+}
+
+// Both tabs counted on from the same save, so a showing or an outing here may have the same number
+// as the other tab's, and can't be told from it by that.
+fn drop_unsaved_play(has_lost_rounds: Bool) {
+  @times_overruled += 1
+  if @has_route_in_hand and @bookmark?.showing is not none { give_way() }
+  if has_lost_rounds {
+    toasts.show(
+      "You played on in another tab, so the climbing that couldn't be saved here is lost.",
+      kind: :warning,
+      duration: 0s,
+    )
+  }
 }
 
 fn give_way() {
@@ -217,7 +245,7 @@ pub action ask_to_stop() {
 
   interrupt(:dialog)
   ending = copy @venture else return
-  outing_number = copy @stored.value.outing_number
+  (outing_number, overruled_before) = (copy @stored.value.outing_number, copy @times_overruled)
   if not await dialog.confirm(
     "End this {ending.name}?",
     detail: cost_of_ending(@stored.value),
@@ -226,6 +254,9 @@ pub action ask_to_stop() {
   ) {
     return
   }
+
+  @stored.catch_up()
+  if @times_overruled > overruled_before { return give_way_in(ending) }
 
   now = Clock.now()
   ended = @stored.change(it => it.end(outing_number, now)) catch Overtaken(_) {
@@ -280,6 +311,7 @@ pub live has_tapped =
 
 // Nothing is judged until she says that she's done, which is what lets a ledge be skipped.
 pub fn finish() {
+  @stored.catch_up()
   if not @has_tapped { return }
   current = @attempt else return
   if @bookmark is some(bookmark) {

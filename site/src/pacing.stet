@@ -1,9 +1,12 @@
 // The pace that she has chosen. It has a key of its own, so that choosing can't disturb an outing
 // or a trial, and erasing the logbook can't take it.
+import json
 import storage
+import ./following { follower }
 import ./pace { Pace }
 
 live saved = storage.slot("pace", Pace.steady)
+live in_step = follower("pace", @saved, json.try_decode<Pace>)
 pub live chosen = @saved.value
 
 table next_after(pace: Pace) -> Pace {
@@ -12,4 +15,4 @@ table next_after(pace: Pace) -> Pace {
   :brisk  => :gentle
 }
 
-pub fn choose_next() { @saved.set(next_after(@chosen)) }
+pub fn choose_next() { @in_step.set(next_after(@chosen)) }

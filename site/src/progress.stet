@@ -282,7 +282,40 @@ fn Progress.keep_trial(edit self, take trial: Trial, now: Moment) -> Finished? {
 
 pub fn Progress.forget(edit self, entries: [Entry], trials: [TrialEntry]) {
   claim @outing == old @outing and @trial == old @trial and @bookmark() == old @bookmark()
+  claim every entry in old @unlogged { @unlogged.has(entry) or entries.has(entry) }
+  claim every entry in old @unlogged_trials { @unlogged_trials.has(entry) or trials.has(entry) }
 
   @unlogged.retain(entry => not entries.has(entry))
   @unlogged_trials.retain(entry => not trials.has(entry))
+}
+
+// The finished rounds and pairs that the logbook has yet to be given.
+pub fn Progress.finished(self) -> List<Round> {
+  claim result == @finished_rounds() + @finished_pairs()
+
+  rounds = @unlogged.flat_map(entry => entry.outing.rounds) + (@outing?.rounds else [])
+  rounds + (@unlogged_trials.flat_map(entry => entry.trial.pairs) + (@trial?.pairs else []))
+}
+
+// The outing or trial that has ended in the one change since `earlier`, if it earned an entry.
+pub fn Progress.ending_since(self, earlier: Progress) -> Finished? {
+  if @unlogged.size > earlier.unlogged.size { return :outing(try @unlogged.last()) }
+  if @unlogged_trials.size > earlier.unlogged_trials.size {
+    return :trial(try @unlogged_trials.last())
+  }
+
+  none
+}
+
+pub fn Progress.with_unlogged(
+  self,
+  take unlogged: List<Entry>,
+  take unlogged_trials: List<TrialEntry>,
+) -> Progress {
+  Progress { ..self, unlogged, unlogged_trials }
+}
+
+// Whether the two differ only in what's waiting for the logbook.
+pub fn Progress.stands_as(self, other: Progress) -> Bool {
+  @with_unlogged([], []) == other.with_unlogged([], [])
 }

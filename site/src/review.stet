@@ -15,6 +15,9 @@ pub view Review(attempt: Attempt) {
   <h2>
     if mistakes == 0 { "A clean climb" } else { {mistakes.with_noun("mistake")} }
   </h2>
+  if game.has_unsaved_rounds {
+    <p class="standing danger" role="alert">"Your latest climbs couldn't be saved."</p>
+  }
   if attempt.trial_so_far is some(trial) { <Standing trial={trial}/> }
   <div class="review kind-{attempt.kind?.name else "tidy"}">
     <Sketch climb={attempt.climb}/>

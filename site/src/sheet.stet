@@ -51,14 +51,10 @@ pub view LogbookSheet() {
   <Paper label="Your logbook">
     <p class="eyebrow">"Your logbook"</p>
     <Damage/>
-    <History
-      entries={logbook.outing_shelf.entries}
-      trials={logbook.trial_shelf.entries}
-      on.open={game.open_card(value)}
-    />
+    <History entries={game.outings} trials={game.trials} on.open={game.open_card(value)}/>
     <footer>
       <button class="primary" on.click={game.set_out()}>"Back to the cliff"</button>
-      if logbook.has_anything {
+      if logbook.has_anything or not game.outings.is_empty() or not game.trials.is_empty() {
         <button class="ghost" on.click={await ask_to_erase()}>"Erase logbook"</button>
       }
     </footer>
@@ -67,9 +63,9 @@ pub view LogbookSheet() {
 
 view Damage() {
   if logbook.outing_shelf.has_unreadable_text {
-    part = if not logbook.outing_shelf.entries.is_empty() {
+    part = if not game.outings.is_empty() {
       "An older part of the logbook"
-    } else if logbook.trial_shelf.entries.is_empty() {
+    } else if game.trials.is_empty() {
       "The logbook"
     } else {
       "The outings in the logbook"
@@ -79,7 +75,7 @@ view Damage() {
   }
 
   if logbook.trial_shelf.has_unreadable_text {
-    part = if logbook.trial_shelf.entries.is_empty() { "The trials" } else { "Some older trials" }
+    part = if game.trials.is_empty() { "The trials" } else { "Some older trials" }
     <Unread what="{part} in the logbook"/>
   }
 

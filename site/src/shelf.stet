@@ -2,6 +2,7 @@
 import json { Json, RawJson }
 import page
 import storage
+import ./following { follower }
 
 pub trait Logged: Json + Equal + Copy + Owned {
   // An entry with no rounds is never logged, so it must have lost them.
@@ -72,6 +73,9 @@ pub fn keys_from(prefix: Str) -> List<Text> {
 
 // `saved` is the slot that has this key.
 pub helper shelf<T: Logged>(key: Str, saved: storage.slot<Shelf<T>>) {
+  // An entry that couldn't be saved is added again later, so it needn't be kept here.
+  live in_step = follower(key, saved, from_text<T>)
+
   // When the slot saves over text that it couldn't read, it sets that aside under this key.
   live unread_key = "{key}.unread"
 
@@ -86,6 +90,10 @@ pub helper shelf<T: Logged>(key: Str, saved: storage.slot<Shelf<T>>) {
       .filter(entry => not saved.value.entries.has(entry))
     + saved.value.entries
 
+  pub fn entries_with(waiting: [T]) -> List<T> {
+    @entries + waiting.filter(entry => not @entries.has(entry))
+  }
+
   pub live damaged_count = @recovered.sum(it => it.damaged.size) + saved.value.damaged.size
 
   // Whether there's stored text that can't be split into entries.
@@ -99,6 +107,8 @@ pub helper shelf<T: Logged>(key: Str, saved: storage.slot<Shelf<T>>) {
 
   // Returns whether the entry is safely stored. Adding it again changes nothing.
   pub fn add(entry: T) -> Bool {
+    @in_step.catch_up()
+
     // The slot is about to set its text aside, so whatever it set aside last time has to make way.
     if saved.is_unreadable and Storage.get(:local, @unread_key) is some(earlier) {
       is_copied = Storage.set(:local, "{@unread_key}.{page.uuid()}", earlier)

@@ -1,8 +1,11 @@
 // The page's sounds. Every ledge sounds the same, or a route could be remembered as a tune.
 import browser
+import json
 import storage
+import ./following { follower }
 
 live muted = storage.slot("muted", false)
+live in_step = follower("muted", @muted, json.try_decode<Bool>)
 pub live is_on = not @muted.value
 
 var audio: AudioContext? = none
@@ -13,7 +16,7 @@ pub fn prepare() {
 }
 
 pub fn toggle() {
-  @muted.set(@is_on)
+  @in_step.set(@is_on)
   prepare()
 }
 
