@@ -126,3 +126,41 @@ test "a verdict that rests on two rounds is said to be unsure" {
   sure = open_logbook([entry_with(1, 7, 5, 7)])
   expect not sure.has_text(css(".headline"), "could still be luck")
 }
+
+// Outings in which she's clean on every route up to her spans, which are for going up and down.
+fn outings_with(spans: [(Int, Int)]) -> List<Entry> {
+  List.filled_by(spans.size, at => {
+    (up, down) = spans[at]
+    outing = play(seed: at, (_, stage) => {
+      if stage.length > (if stage.direction == :up { up } else { down }) { 1 } else { 0 }
+    })
+
+    Entry { ..entry_with(at + 1, 4, 4, 4), outing }
+  })
+}
+
+fn length_finding(tab: BrowserTab) -> List<Text> {
+  tab.texts(css(".headline h2, .suspect:first-child :is(.badge, .bar)"))
+}
+
+test "one good day doesn't clear length, and its own card is judged alone" {
+  set_time_limit(2m)
+  tab = open_logbook(outings_with([(5, 4)].repeat(9) + [(8, 4)]))
+  expect length_finding(tab)
+    == ["Length makes you fall", "Strong sign", "Up to 5 10 of 40", "Over 5 10 of 13"]
+
+  tab.click(css("tbody tr:first-child button"))
+  expect length_finding(tab)
+    == ["Length makes you fall", "Weak sign", "Up to 6 1 of 5", "Over 6 1 of 3"]
+}
+
+test "the longer routes go by the lower of two outings, and not by a flawless one" {
+  set_time_limit(2m)
+  two = open_logbook(outings_with([(5, 4), (8, 4)]))
+  expect length_finding(two)
+    == ["Length makes you fall", "Weak sign", "Up to 5 2 of 8", "Over 5 2 of 5"]
+
+  ten = open_logbook(outings_with([(6, 5)].repeat(9) + [(10, 10)]))
+  expect length_finding(ten)
+    == ["Length makes you fall", "Weak sign", "Up to 5 0 of 40", "Over 5 18 of 37"]
+}
