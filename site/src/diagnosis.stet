@@ -1,5 +1,7 @@
 // Works out whether length, crossings or long leaps make her fall.
-import ./diagnosis_claims { are_twins, is_split_by_length, is_tally_of, scored_rounds, went_worse }
+import ./diagnosis_claims {
+  are_twins, is_split_by_length, is_tally_of, most_reach, scored_rounds, went_worse,
+}
 import ./outing { Outing }
 import ./round { Round }
 import ./trio { Kind, shortest }
@@ -81,6 +83,12 @@ pub fn diagnose(outings: [Outing]) -> Diagnosis {
   claim are_twins(result.crossings.pairs, scored_rounds(outings), :tangled)
   claim are_twins(result.leaps.pairs, scored_rounds(outings), :leaping)
   claim is_split_by_length(result.length, scored_rounds(outings))
+
+  // The cut is halfway from the shortest routes to the longest that most outings reached, rounded
+  // down.
+  claim result.length.cut == shortest or most_reach(outings, 2 * result.length.cut - shortest)
+  claim result.length.cut >= shortest
+    and not most_reach(outings, 2 * result.length.cut - shortest + 2)
 
   rounds = outings.flat_map(outing => outing.rounds)
   Diagnosis {

@@ -42,6 +42,19 @@ pub spec fn is_split_by_length(found: Reach, rounds: [Round]) -> Bool {
     and is_tally_of(found.longer, rounds.filter(round => round.routes.length() > found.cut))
 }
 
+// Whether over half of the outings that have a finished round have one that's at least this long.
+pub spec fn most_reach(outings: [Outing], length: Int) -> Bool {
+  2 * outings.count(outing => outing.rounds.any(round => round.routes.length() >= length))
+    > outings.count(outing => not outing.rounds.is_empty())
+}
+
+// A few good days never set the bar. Unless it's as low as it goes, most of her outings have some
+// of the longer routes.
+pub proof fn judges_length_by_most_outings(outings: [Outing]) {
+  spec cut = diagnose(outings).length.cut
+  claim cut == shortest or most_reach(outings, cut + 1)
+}
+
 // Whatever its thresholds are, the verdict never blames a shape that gave her no extra trouble.
 pub proof fn blames_only_shapes_that_went_worse(outings: [Outing]) {
   spec rounds = scored_rounds(outings)
