@@ -92,7 +92,7 @@ pub fn diagnose(outings: [Outing]) -> Diagnosis {
 
   rounds = outings.flat_map(outing => outing.rounds)
   Diagnosis {
-    length: reach(rounds),
+    length: reach(rounds, (shortest + usual_longest(outings)) / 2),
     crossings: contrast(rounds, :tangled),
     leaps: contrast(rounds, :leaping),
     is_flawless: not rounds.is_empty() and not outings.any(outing => outing.has_fallen()),
@@ -118,16 +118,58 @@ pub fn contrast(rounds: [Round], kind: Kind) -> Contrast {
   Contrast { pairs }
 }
 
-fn reach(rounds: [Round]) -> Reach {
-  claim is_split_by_length(result, rounds)
+// The longest round of the middle outing, or of the lower of the middle two.
+fn usual_longest(outings: [Outing]) -> Int {
+  claim result == shortest or most_reach(outings, result)
+  claim result >= shortest and not most_reach(outings, result + 1)
 
-  // The cut is halfway from the shortest routes to the longest that she tried, rounded down.
-  claim every round in rounds { round.routes.length() <= 2 * result.cut - shortest + 1 }
-  claim rounds.is_empty()
-    or any round in rounds { round.routes.length() >= 2 * result.cut - shortest }
+  lengths = outings.filter_map(outing => longest_round(outing))
+  if lengths.is_empty() {
+    proof lengths_stand_for_outings(outings, shortest + 1)
+    return shortest
+  }
 
-  longest_tried = rounds.map(round => Int(round.routes.length())).max() else shortest
-  cut = (shortest + longest_tried) / 2
+  middle = lower_median(lengths)
+  proof lengths_stand_for_outings(outings, middle)
+  proof lengths_stand_for_outings(outings, middle + 1)
+  proof count_same(lengths, it => it > middle, it => it >= middle + 1)
+  middle
+}
+
+proof fn lengths_stand_for_outings(outings: [Outing], length: Int) {
+  spec lengths = outings.filter_map(outing => longest_round(outing))
+  claim every it in lengths { it >= shortest }
+  claim lengths.size == outings.count(outing => not outing.rounds.is_empty())
+  claim lengths.count(it => it >= length)
+    == outings.count(outing => outing.rounds.any(round => round.routes.length() >= length))
+
+  if outings.size > 0 {
+    lengths_stand_for_outings(outings[..outings.size - 1], length)
+  }
+}
+
+fn longest_round(outing: Outing) -> Int? {
+  claim (result is none) == outing.rounds.is_empty()
+  claim if result is some(length) {
+    length >= shortest
+      and outing.rounds.any(round => round.routes.length() == length)
+      and outing.rounds.all(round => round.routes.length() <= length)
+  }
+
+  outing.rounds.map(round => Int(round.routes.length())).max()
+}
+
+fn lower_median(numbers: [Int]) -> Int {
+  require not numbers.is_empty()
+  claim numbers.has(result)
+  claim 2 * numbers.count(it => it >= result) > numbers.size
+  claim 2 * numbers.count(it => it > result) <= numbers.size
+
+  numbers.sorted()[(numbers.size - 1) / 2]
+}
+
+fn reach(rounds: [Round], cut: Int) -> Reach {
+  claim result.cut == cut and is_split_by_length(result, rounds)
 
   Reach {
     cut,

@@ -1,6 +1,6 @@
 // What the diagnosis has to mean, in terms of her climbs. Nothing here runs.
 import ./alignment
-import ./diagnosis { Pair, Reach, Tally, diagnose }
+import ./diagnosis { Pair, Reach, Tally, contrast, diagnose }
 import ./outing { Outing }
 import ./round { Round }
 import ./trio { Kind, shortest }
@@ -66,6 +66,8 @@ pub proof fn blames_only_shapes_that_went_worse(outings: [Outing]) {
   claim if found.verdict() is :leaps | :crossings_and_leaps {
     any round in rounds { went_worse(round, :leaping) }
   }
+
+  prove found.crossings == contrast(rounds, :tangled) and found.leaps == contrast(rounds, :leaping)
 }
 
 pub spec fn went_worse(round: Round, kind: Kind) -> Bool {
