@@ -132,7 +132,6 @@ fn usual_longest(outings: [Outing]) -> Int {
   middle = lower_median(lengths)
   proof lengths_stand_for_outings(outings, middle)
   proof lengths_stand_for_outings(outings, middle + 1)
-  proof count_same(lengths, it => it > middle, it => it >= middle + 1)
   middle
 }
 
