@@ -1,9 +1,8 @@
 import test_tabs { BrowserTab, css, open_tab, wait }
 import ./cliff
 import ./ledges { name_of }
-import ./player {
-  answer, fall_three_times, heading, is_standing_at, ledge_under, press_on, stage, tap_all, watch,
-}
+import ./helpers/player { answer, fall_three_times, press_on, tap_all, watch }
+import ./helpers/reader { heading, is_standing_at, ledge_under, stage }
 
 with test_tabs
 

@@ -1,5 +1,6 @@
 import test_tabs { css, open_tab }
-import ./player { answer, play_outing, points, press_on, stage, watch }
+import ./helpers/player { answer, play_outing, press_on, watch }
+import ./helpers/reader { points, stage }
 
 with test_tabs
 

@@ -1,4 +1,4 @@
-import ./route { route_over }
+import ./helpers/samples { route_over }
 
 test "on the way down, the route is wanted backward" {
   route = route_over([1, 6, 9, 14])

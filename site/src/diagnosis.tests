@@ -1,4 +1,4 @@
-import ./outing { play }
+import ./helpers/samples { play }
 
 // A climber who leaves off one ledge from any route that's longer than her limit for its kind.
 fn diagnose_limits(tidy: Int, tangled: Int, leaping: Int) -> Diagnosis {

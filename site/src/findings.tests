@@ -1,9 +1,10 @@
 import random
 import test_tabs { BrowserTab, css }
 import ./climb { Direction }
-import ./history { entry_with, open_logbook }
 import ./logbook { Entry }
-import ./outing { Outing, play }
+import ./outing { Outing }
+import ./helpers/samples { entry_with, play }
+import ./helpers/saves { open_logbook }
 
 with test_tabs
 

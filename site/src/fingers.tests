@@ -3,9 +3,10 @@ import json
 import random
 import test_tabs { BrowserTab, css, open_blank_tab, wait }
 import ./cliff { Ledge }
-import ./history { entry_with }
-import ./player { answer, fall_three_times, heading, press_on, watch }
 import ./progress { Progress }
+import ./helpers/player { answer, fall_three_times, press_on, watch }
+import ./helpers/reader { heading }
+import ./helpers/samples { entry_with }
 
 with test_tabs
 

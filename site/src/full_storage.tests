@@ -3,14 +3,11 @@ import json
 import random { Rng }
 import test_tabs { BrowserTab, css, open_tab, role, wait }
 import ./cliff { Ledge }
-import ./history { entry_with }
-import ./logbook { erase_in }
-import ./offer { end_trial, play_pairs, start_trial }
-import ./player {
-  answer, choose_pace, end_outing, heading, outings_listed, pace_shown, stage, watch,
-}
-import ./tabs { go_to_route, unheard }
-import ./trial_card { verdicts_listed }
+import ./helpers/interruptions { unheard }
+import ./helpers/player { answer, choose_pace, end_outing, erase_in, go_to_route, watch }
+import ./helpers/reader { heading, outings_listed, pace_shown, stage, verdicts_listed }
+import ./helpers/samples { entry_with }
+import ./helpers/trial_player { end_trial, play_pairs, start_trial }
 
 with test_tabs
 
@@ -53,7 +50,7 @@ test "after a failed save, an outing that another tab ends is logged once, and t
   expect stage(first) == "Going up · 6 ledges · Route 1 of 3"
 }
 
-test "so is a trial" {
+test "after a failed save, a trial that another tab ends is logged once, and the next outing is saved" {
   set_time_limit(2m)
   first = start_trial(6)
   _ = play_pairs(first, [(0, 1)])

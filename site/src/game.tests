@@ -1,7 +1,8 @@
 import json { Json }
 import test_tabs { css, open_tab, wait }
-import ./player { answer, fall_three_times, heading, press_on, stage, tap_all, watch }
-import ./route { route_over }
+import ./helpers/player { answer, fall_three_times, press_on, tap_all, watch }
+import ./helpers/reader { heading, stage }
+import ./helpers/samples { route_over }
 
 with test_tabs
 

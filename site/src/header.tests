@@ -1,5 +1,6 @@
 import test_tabs { css, open_tab, wait }
-import ./player { heading, press_on }
+import ./helpers/player { press_on }
+import ./helpers/reader { heading }
 
 with test_tabs
 

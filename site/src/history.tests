@@ -1,30 +1,9 @@
-import json
 import test_tabs { BrowserTab, css, open_tab }
-import ./outing { play }
-import ./player { answer, fall_three_times, press_on, watch }
+import ./helpers/player { answer, fall_three_times, press_on, watch }
+import ./helpers/samples { entry_with, play }
+import ./helpers/saves { open_logbook }
 
 with test_tabs
-
-// An outing on this day of 1970, with these spans going up. Going down, each is one less.
-pub fn entry_with(day: Int, tidy: Int, tangled: Int, leaping: Int) -> Entry {
-  outing = play(seed: day, (kind, stage) => {
-    span = [tidy, tangled, leaping][Int(kind)] - Int(stage.direction)
-    if stage.length > span { 1 } else { 0 }
-  })
-
-  Entry {
-    ended: Moment.checked_from_ms(day * 86_400_000 - 43_200_000) else panic("it's in range"),
-    outing,
-  }
-}
-
-pub fn open_logbook(entries: List<Entry>) -> BrowserTab {
-  tab = open_tab("/")
-  tab.store(:local, "logbook", "\{\"entries\":{json.encode(entries)}}")
-  tab.reload()
-  tab.click("Logbook")
-  tab
-}
 
 fn spans_in_row(tab: BrowserTab, number: Int) -> List<Text> {
   tab.texts(css("tbody tr")).get(number - 1)?.words().list().last_items(5).map(word => copy word)

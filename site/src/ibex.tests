@@ -1,31 +1,11 @@
 import json
 import random
-import test_tabs { BrowserTab, css, open_tab, wait }
+import test_tabs { css, open_tab, wait }
 import ./outing { Outing }
-import ./player { choose_pace, heading, is_standing_at, resume, watch }
 import ./progress { Progress }
+import ./helpers/player { choose_pace, expect_even_stroll, resume, watch }
 
 with test_tabs
-
-fn is_at(tab: BrowserTab, place: Point) -> Bool { is_standing_at(tab, "ibex", place.x, place.y) }
-
-// The ibex waits a second, and then its leaps are so far apart, to the millisecond. Her turn comes
-// as it lands on the summit.
-pub fn expect_even_stroll(tab: BrowserTab, route: Route, apart: Duration = 1s) {
-  var here = cliff.meadow
-  for next in route.ledges.map(it => cliff.position(it)) + [cliff.summit] {
-    wait((if here == cliff.meadow { 1s } else { apart }) - 1ms)
-    expect is_at(tab, here)
-    wait(1ms)
-    expect is_at(tab, next)
-    here = next
-  }
-
-  wait(399ms)
-  expect heading(tab) == "Watch the ibex"
-  wait(1ms)
-  expect heading(tab) == "Your turn 0 tapped" and is_at(tab, cliff.summit)
-}
 
 test "the ibex takes the route that was set, at one pace for every kind, length and direction" {
   set_time_limit(6m)

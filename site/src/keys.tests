@@ -1,7 +1,8 @@
 import test_tabs { BrowserTab, css, open_tab, wait }
 import ./cliff { Ledge }
 import ./ledges { name_of }
-import ./player { heading, ledge_under, watch }
+import ./helpers/player { watch }
+import ./helpers/reader { heading, ledge_under }
 
 with test_tabs
 

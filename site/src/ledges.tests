@@ -1,7 +1,8 @@
 import random
 import test_tabs { BrowserTab, css, open_tab, wait }
 import ./outing { Outing }
-import ./player { answer, heading, press_on, resume, tap_all, watch }
+import ./helpers/player { answer, press_on, resume, tap_all, watch }
+import ./helpers/reader { heading }
 
 with test_tabs
 

@@ -1,10 +1,10 @@
 import test_tabs { BrowserTab, css, open_tab }
-import ./history { entry_with }
-import ./player { fall_three_times }
+import ./helpers/player { erase_in, fall_three_times }
+import ./helpers/reader { notices }
+import ./helpers/samples { entry_with }
+import ./helpers/saves { all_stored, misspell, stored_as }
 
 with test_tabs
-
-pub fn stored_as(outings: [Text]) -> Text { "\{\"entries\":[{outings.join(",")}]}" }
 
 fn three_outings() -> List<Text> {
   [4, 5, 6].map(span => json.encode(entry_with(span, span, span, span)))
@@ -28,24 +28,7 @@ fn log_another(tab: BrowserTab) {
   tab.click("Logbook")
 }
 
-pub fn erase_in(tab: BrowserTab) {
-  tab.click("Erase logbook")
-  tab.click("Erase")
-}
-
 fn listed(tab: BrowserTab) -> Int { tab.count(css("tbody button")) }
-
-pub fn notices(tab: BrowserTab) -> List<Text> { tab.texts(css(".paper .alert")) }
-
-pub fn all_stored(tab: BrowserTab) -> Text {
-  tab.stored_keys(:local).filter_map(key => tab.stored(:local, key)).join("\n")
-}
-
-// Changes the first `word` in the text.
-pub fn misspell(text: Str, word: Str, typo: Str) -> Text {
-  (before, some(after)) = text.cut_text(word) else panic("the text has no {word}")
-  "{before}{typo}{after}"
-}
 
 test "one damaged outing doesn't hide the others, and Erase removes them all" {
   set_time_limit(2m)

@@ -1,22 +1,14 @@
 // Once the ibex has left the meadow, that showing of a route is her only one.
-import json
 import test_tabs { BrowserTab, css, open_tab, wait }
 import ./cliff { Ledge }
-import ./player {
-  answer, climb_cleanly, end_outing, fall_three_times, heading, is_standing_at, ledge_under,
-  outings_listed, press_on, stage, tap_all, watch,
+import ./helpers/interruptions { Interruption, interrupt }
+import ./helpers/player {
+  answer, climb_cleanly, end_outing, fall_three_times, press_on, tap_all, watch,
 }
-import ./progress { Progress }
-import ./trio { Kind }
+import ./helpers/reader { heading, is_standing_at, ledge_under, outings_listed, stage }
+import ./helpers/saves { routes_underway }
 
 with test_tabs
-
-// All the routes of the round that's underway, whether or not she has seen them.
-pub fn routes_underway(tab: BrowserTab) -> List<List<Ledge>> {
-  saved = json.try_decode<Progress>(tab.stored(:local, "outing") else "")
-  routes = saved?.bookmark()?.round.routes else panic("a round is underway")
-  Kind.all.map(kind => routes.route(kind).ledges)
-}
 
 // Checks that she's told why the round starts over, and goes on to its first route.
 fn start_over(tab: BrowserTab, why: Str, at: Str) {
@@ -52,43 +44,6 @@ test "a reload in her turn starts the round over, and only a fall is remembered 
   expect tab.texts(css(".round figcaption")).join(" ") == "Clean Clean Clean Clean Clean Clean"
   expect tab.texts(css("#spans-up dd")) == ["5", "5", "5"]
   expect tab.texts(css(".headline h2")) == ["It's too close to call"]
-}
-
-// `why` is a word of what she's told if it makes the round start over.
-pub table Interruption | why: Str      | leaves_tab: Bool {
-  hiding               | "hidden"      | false
-  help                 | "dialog"      | false
-  asking_to_end        | "dialog"      | false
-  reload               | "reload"      | true
-  hiding_and_reload    | "reload"      | true
-  closing              | "reload"      | true
-  another_tab          | "another tab" | true
-}
-
-// Gives the tab that she then plays in.
-pub fn interrupt(tab: BrowserTab, how: Interruption, end_button: Str = "End outing") -> BrowserTab {
-  match how {
-    :hiding | :hiding_and_reload => tab.hide()
-    :help => tab.click("How it works")
-    :asking_to_end => tab.click(end_button)
-    :closing => tab.close()
-    :reload | :another_tab => {}
-  }
-
-  match how {
-    :hiding => tab.show()
-    :help => tab.click("Got it")
-    :asking_to_end => tab.click("Keep climbing")
-    :reload | :hiding_and_reload => {
-      tab.reload()
-      tab.show()
-    }
-    :closing | :another_tab => {}
-  }
-
-  next = if how is :closing | :another_tab { open_tab("/") } else { tab }
-  if how.leaves_tab { next.click("Carry on") }
-  next
 }
 
 // The ibex leaves the meadow after a second, and her turn comes at 5.4 seconds.

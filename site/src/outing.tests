@@ -1,17 +1,4 @@
-// Plays a whole outing, in which she leaves off as many last ledges of each route as `slips` says.
-pub fn play(slips: fn(Kind, Stage) -> Int, seed: Int = 1) -> Outing {
-  var rng = random.new(seed)
-  var outing = Outing(edit rng)
-  while outing.underway is some(round) {
-    kind = round.next_kind() else panic("a round that's underway has a next route")
-    climb = round.next_climb() else panic("a round that's underway has a next route")
-    wanted = climb.wanted()
-    taps = wanted[..wanted.size - slips(kind, round.stage())].list()
-    outing.record(taps, edit rng)
-  }
-
-  outing
-}
+import ./helpers/samples { play }
 
 fn lengths(outing: Outing, direction: Direction) -> List<Length> {
   outing.rounds.filter(round => round.direction == direction).map(round => round.routes.length())

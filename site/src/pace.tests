@@ -1,12 +1,11 @@
 // What a card says of its pace.
 import json
 import test_tabs { BrowserTab, css, open_tab, wait }
-import ./history { entry_with }
-import ./logbook { notices, stored_as }
-import ./offer { end_trial, open_card, start_trial, verdict }
-import ./player { answer, choose_pace, climb_cleanly, end_outing, pace_shown, press_on, watch_for }
-import ./route { route_over }
-import ./trial_card { open_shelves }
+import ./helpers/player { answer, choose_pace, climb_cleanly, end_outing, press_on, watch_for }
+import ./helpers/reader { notices, pace_shown, verdict }
+import ./helpers/samples { entry_with, route_over }
+import ./helpers/saves { open_shelves, stored_as }
+import ./helpers/trial_player { end_trial, open_card, start_trial }
 
 with test_tabs
 

@@ -1,24 +1,17 @@
 // Choosing a pace, and which routes are then shown at it.
-import json
 import test_tabs { BrowserTab, css, open_blank_tab, open_tab, wait }
 import ./cliff
-import ./history { entry_with, open_logbook }
-import ./ibex { expect_even_stroll }
-import ./logbook { erase_in }
-import ./one_look { Interruption, interrupt, routes_underway }
-import ./player {
-  answer, choose_pace, heading, is_standing_at, ledge_under, pace_shown, press_on, stage, tap_all,
-  watch, watch_for,
+import ./helpers/interruptions { Interruption, interrupt }
+import ./helpers/player {
+  answer, choose_pace, erase_in, expect_even_stroll, press_on, tap_all, watch, watch_for,
 }
-import ./progress { Progress, outing_before_trials, trial_before_paces }
-import ./route { Route }
+import ./helpers/reader { heading, is_standing_at, ledge_under, pace_shown, stage }
+import ./helpers/samples { entry_with }
+import ./helpers/saves {
+  open_logbook, outing_before_trials, route_due, routes_underway, trial_before_paces,
+}
 
 with test_tabs
-
-fn route_due(tab: BrowserTab) -> Route {
-  stored = json.decode<Progress>(tab.stored(:local, "outing") else "")
-  stored.underway()?.next_climb()?.route else panic("a route is due")
-}
 
 fn note(tab: BrowserTab) -> Text { tab.texts(css(".pace-note")).join("") }
 

@@ -1,10 +1,5 @@
-import ./outing { play }
-
-// An unfinished outing, as the page stored it before there were trials. Route 2 of 3 is due.
-pub const outing_before_trials = `{"outing":{"rounds":[{"direction":"up","routes":{"tidy":{"ledges":[0,9,6,15]},"tangled":{"ledges":[3,10,6,15]},"leaping":{"ledges":[0,13,1,14]}},"order":["leaping","tidy","tangled"],"answers":[[0,13,1,14],[0,9,6,15],[3,10,6,15]]}],"underway":{"direction":"up","routes":{"tidy":{"ledges":[1,9,0,4,13]},"tangled":{"ledges":[1,9,8,5,13]},"leaping":{"ledges":[3,0,14,6,15]}},"order":["leaping","tidy","tangled"],"answers":[[3,0,14,6,15]]},"has_fall_in_dropped_round":false},"outing_number":1,"showings":4,"owes_answer":false,"unlogged":[]}`
-
-// An unfinished trial, as the page stored it before there were paces. Route 2 of pair 2 is due.
-pub const trial_before_paces = `{"trial":{"suspect":"crossings","pairs":[{"direction":"up","routes":{"tidy":{"ledges":[2,4,13,9,14]},"tangled":{"ledges":[1,4,10,6,13]},"leaping":{"ledges":[1,15,0,14,13]}},"order":["tangled","tidy"],"answers":[[4,10,6,13],[2,4,13,9,14]],"suspect":"crossings"}],"underway":{"direction":"up","routes":{"tidy":{"ledges":[1,0,8,10,12]},"tangled":{"ledges":[2,0,1,8,12]},"leaping":{"ledges":[3,4,7,8,14]}},"order":["tangled","tidy"],"answers":[[0,1,8,12]],"suspect":"crossings"}},"outing_number":2,"showings":6,"owes_answer":false,"unlogged":[],"unlogged_trials":[]}`
+import ./helpers/samples { play }
+import ./helpers/saves { outing_before_trials, trial_before_paces }
 
 fn on_trial() -> Progress {
   var progress = Progress()

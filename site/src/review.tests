@@ -1,6 +1,7 @@
 import test_tabs { css, open_tab }
 import ./cliff { Ledge }
-import ./player { answer, fall_three_times, points, press_on, watch }
+import ./helpers/player { answer, fall_three_times, press_on, watch }
+import ./helpers/reader { points }
 
 with test_tabs
 

@@ -1,6 +1,4 @@
-pub fn route_over(take ledges: List<Ledge>) -> Route {
-  Route.of(ledges) else panic("those ledges aren't a route")
-}
+import ./helpers/samples { route_over }
 
 test "a route starts low, ends high and uses no ledge twice" {
   expect Route.of([0, 5, 13]) is not none

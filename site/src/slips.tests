@@ -1,5 +1,5 @@
 import ./climb { Direction, Taps }
-import ./route { route_over }
+import ./helpers/samples { route_over }
 
 // Its second hop crosses its fourth, and its last is a long leap.
 fn told(taps: Taps, direction: Direction = :up) -> List<Text> {

@@ -1,16 +1,16 @@
 // One outing, played from several tabs.
 import json { Json }
 import random
-import test_tabs { BrowserTab, css, open_tab, wait }
-import ./climb { Climb }
+import test_tabs { BrowserTab, css, open_tab }
 import ./cliff { Ledge }
-import ./history { entry_with }
+import ./climb { Climb }
 import ./logbook { Entry }
-import ./player {
-  answer, climb_cleanly, end_outing, fall_three_times, heading, outings_listed, press_on, stage,
-  tap_all, watch,
+import ./helpers/interruptions { unheard }
+import ./helpers/player {
+  answer, climb_cleanly, end_outing, fall_three_times, go_to_route, press_on, watch,
 }
-import ./route { route_over }
+import ./helpers/reader { heading, outings_listed, stage }
+import ./helpers/samples { entry_with, route_over }
 
 with test_tabs
 
@@ -35,15 +35,6 @@ fn logged_climbs(tab: BrowserTab) -> List<Climb> {
   saved = json.decode<SavedLogbook>(tab.stored(:local, "logbook") else `{"entries":[]}`)
   rounds = saved.entries.flat_map(entry => entry.outing.rounds)
   rounds.flat_map(round => round.order.filter_map(kind => round.climb(kind)))
-}
-
-// Presses the main button until the ibex is about to set off. The page would drop a quick second
-// press in the same place.
-pub fn go_to_route(tab: BrowserTab) {
-  while heading(tab) != "Watch the ibex" {
-    wait(600ms)
-    tab.click(css("main .primary"))
-  }
 }
 
 // What the logbook should come to hold, going only by what she has seen and done.
@@ -111,17 +102,6 @@ test "however she moves among tabs, each finished round is logged once, as she p
 
   if tabs[0].is_visible("End outing") { end_outing(tabs[0]) }
   expect not diary.finished.is_empty() and logged_climbs(tabs[1]) == diary.finished
-}
-
-// Another tab does these things while this one is frozen, so that it hears nothing of them.
-pub fn unheard(tab: BrowserTab, steps: fn(BrowserTab)) {
-  other = open_tab("/", browser: "elsewhere")
-  keys = ["outing", "logbook", "logbook.trials"]
-  for key in keys { other.store(:local, key, tab.stored(:local, key)) }
-  steps(other)
-  for key in keys {
-    tab.store(:local, key, other.stored(:local, key), is_heard: false)
-  }
 }
 
 // Carries on in this tab as far as her turn, and gives the route.

@@ -1,31 +1,6 @@
 import ./diagnosis { Pair }
-import ./outing { play }
 import ./trio { Kind }
-
-// Her mistakes on a tidy route and on its twin.
-pub type Slips = (Int, Int)
-
-pub fn times(count: Size, slips: Slips) -> List<Slips> { List.filled(count, slips) }
-
-fn outing_with_span(span: Int) -> Outing {
-  play((kind, stage) => {
-    limit = if kind == :tidy and stage.direction == :up { span } else { 7 }
-    if stage.length > limit { 1 } else { 0 }
-  })
-}
-
-// She leaves off so many last ledges of each route, until the trial ends or the list does.
-pub fn play_trial(suspect: Shape, span: Int, pairs: [Slips], seed: Int = 1) -> Trial {
-  var rng = random.new(seed)
-  var trial = Trial(suspect, outing_with_span(span), edit rng)
-  while trial.underway is some(pair) and pairs.get(trial.pairs.size) is some((tidy, twin)) {
-    wanted = pair.next_climb()?.wanted() else panic("a pair that's underway has a next route")
-    left_off = if pair.next_kind() == :tidy { tidy } else { twin }
-    trial.record(wanted[..wanted.size - left_off].list(), edit rng)
-  }
-
-  trial
-}
+import ./helpers/samples { outing_with_span, play_trial, times }
 
 fn lengths(trial: Trial) -> List<Int> { trial.pairs.map(pair => Int(pair.routes.length())) }
 

@@ -1,46 +1,20 @@
 // Trials in the logbook, and their cards.
 import json
-import test_tabs { BrowserTab, css, open_tab }
-import ./history { entry_with }
-import ./logbook { TrialEntry, all_stored, erase_in, misspell, notices, stored_as }
-import ./player { points }
+import test_tabs { BrowserTab, css }
+import ./logbook { TrialEntry }
 import ./shape { Shape }
-import ./trial { Slips, play_trial, times }
+import ./helpers/player { erase_in }
+import ./helpers/reader { notices, points, rulings, score, verdicts_listed }
+import ./helpers/samples { entry_with, times, trial_on }
+import ./helpers/saves { all_stored, misspell, open_shelves, stored_as }
 
 with test_tabs
-
-// A trial on this day of 1970, which she ends after these pairs if they don't settle it.
-pub fn trial_on(day: Int, suspect: Shape, pairs: [Slips], span: Int = 6) -> TrialEntry {
-  var trial = play_trial(suspect, span, pairs, seed: day)
-  trial.stop_early()
-  TrialEntry { ended: entry_with(day, 4, 4, 4).ended, trial }
-}
-
-pub fn open_shelves(outings: Str, trials: Str) -> BrowserTab {
-  tab = open_tab("/")
-  tab.store(:local, "logbook", outings)
-  tab.store(:local, "logbook.trials", trials)
-  tab.reload()
-  tab.click("Logbook")
-  tab
-}
 
 fn one_outing() -> Text { stored_as([json.encode(entry_with(1, 6, 6, 6))]) }
 
 fn open_trials(trials: [TrialEntry], outings: Str = one_outing()) -> BrowserTab {
   open_shelves(outings, stored_as(trials.map(it => json.encode(it))))
 }
-
-pub fn verdicts_listed(tab: BrowserTab) -> List<Text> {
-  tab.texts(css("#trials tbody tr > :last-child"))
-}
-
-// What stands beside Length, Crossings and Long leaps.
-pub fn rulings(tab: BrowserTab) -> List<Text> {
-  [1, 2, 3].map(place => tab.texts(css(".suspect:nth-child({place}) .ruling")).join(""))
-}
-
-pub fn score(tab: BrowserTab) -> Text { tab.texts(css(".score > div")).join(", ") }
 
 test "a trial's card has its verdict, its counts, and every pair in order" {
   pairs = [(1, 1), (0, 0), (0, 0), (1, 2), (2, 1), (1, 0), (3, 1), (1, 0)]

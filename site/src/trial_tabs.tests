@@ -3,23 +3,15 @@ import json { Json }
 import random
 import test_tabs { BrowserTab, css, open_tab, wait }
 import ./climb { Climb }
-import ./history { entry_with }
-import ./logbook { TrialEntry, all_stored, erase_in }
-import ./offer { climb_route, end_trial, open_card, play_pairs, start_trial, verdict }
-import ./one_look { Interruption, interrupt, routes_underway }
-import ./player { answer, heading, press_on, stage, watch }
-import ./progress { outing_before_trials }
-import ./route { route_over }
-import ./tabs { go_to_route, unheard }
-import ./trial { times }
-import ./trial_card { trial_on, verdicts_listed }
+import ./logbook { TrialEntry }
+import ./helpers/interruptions { Interruption, interrupt, unheard }
+import ./helpers/player { answer, erase_in, go_to_route, press_on, watch }
+import ./helpers/reader { heading, stage, trials_listed, verdict }
+import ./helpers/samples { route_over, times, trial_on }
+import ./helpers/saves { all_stored, outing_before_trials, routes_underway }
+import ./helpers/trial_player { climb_route, end_trial, open_card, play_pairs, start_trial }
 
 with test_tabs
-
-fn trials_listed(tab: BrowserTab) -> List<Text> {
-  tab.click("Logbook")
-  verdicts_listed(tab)
-}
 
 test "a reload starts the pair over, a closed tab loses nothing, and ending early is no verdict" {
   set_time_limit(3m)

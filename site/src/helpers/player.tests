@@ -1,21 +1,12 @@
 // Plays the game as a person would, by watching where the ibex is drawn.
 import json
 import test_tabs { BrowserTab, css, wait }
-import ./cliff { Ledge }
-import ./ledges { name_of }
-import ./outing { Outing }
-import ./route { Route }
-
-pub fn is_standing_at(tab: BrowserTab, figure: Str, x: Int, y: Int) -> Bool {
-  style = tab.attribute(css("#{figure}"), "style") else ""
-  style.contains("translate({x}px, {y}px)")
-}
-
-pub fn ledge_under(tab: BrowserTab, figure: Str) -> Ledge? {
-  try cliff.ledges.first_where(ledge => {
-    is_standing_at(tab, figure, cliff.position(ledge).x, cliff.position(ledge).y)
-  })
-}
+import ../cliff { Ledge }
+import ../geometry { Point }
+import ../ledges { name_of }
+import ../outing { Outing }
+import ../route { Route }
+import ./reader { heading, is_standing_at, ledge_under, pace_shown, stage }
 
 // Waits for her turn, and gives the ledges that the ibex stood on.
 pub fn watch(tab: BrowserTab) -> List<Ledge> {
@@ -28,21 +19,6 @@ pub fn watch(tab: BrowserTab) -> List<Ledge> {
   }
 
   seen
-}
-
-pub fn tap_all(tab: BrowserTab, ledges: [Ledge]) {
-  for ledge in ledges { tab.click(name_of(ledge)) }
-}
-
-pub fn pace_shown(tab: BrowserTab) -> Text { tab.texts(css(".pace-button")).join("") }
-
-// Presses the pace button until it shows this pace.
-pub fn choose_pace(tab: BrowserTab, pace: Str) {
-  for _ in 0..2 {
-    if pace_shown(tab) != "Pace {pace}" { tab.click(css(".pace-button")) }
-  }
-
-  expect pace_shown(tab) == "Pace {pace}"
 }
 
 // Watches at any pace, and gives the ledges that the ibex stood on. Her turn has to come after just
@@ -62,15 +38,28 @@ pub fn watch_for(tab: BrowserTab, time: Duration) -> List<Ledge> {
   seen
 }
 
-// Presses the guide's main button, whatever it says.
-pub fn press_on(tab: BrowserTab) { tab.click(css(".guide .primary")) }
+fn is_at(tab: BrowserTab, place: Point) -> Bool { is_standing_at(tab, "ibex", place.x, place.y) }
 
-// Carries on with this outing, and gives the route that's due.
-pub fn resume(tab: BrowserTab, outing: Outing) -> Route {
-  tab.store(:local, "outing", "\{\"outing\":{json.encode(outing)}}")
-  tab.reload()
-  press_on(tab)
-  outing.underway?.next_climb()?.route else panic("the outing is underway")
+// The ibex waits a second, and then its leaps are so far apart, to the millisecond. Her turn comes
+// as it lands on the summit.
+pub fn expect_even_stroll(tab: BrowserTab, route: Route, apart: Duration = 1s) {
+  var here = cliff.meadow
+  for next in route.ledges.map(it => cliff.position(it)) + [cliff.summit] {
+    wait((if here == cliff.meadow { 1s } else { apart }) - 1ms)
+    expect is_at(tab, here)
+    wait(1ms)
+    expect is_at(tab, next)
+    here = next
+  }
+
+  wait(399ms)
+  expect heading(tab) == "Watch the ibex"
+  wait(1ms)
+  expect heading(tab) == "Your turn 0 tapped" and is_at(tab, cliff.summit)
+}
+
+pub fn tap_all(tab: BrowserTab, ledges: [Ledge]) {
+  for ledge in ledges { tab.click(name_of(ledge)) }
 }
 
 // Taps the ledges, finishes, and waits for the review.
@@ -80,9 +69,34 @@ pub fn answer(tab: BrowserTab, ledges: [Ledge]) {
   wait(2s)
 }
 
-pub fn heading(tab: BrowserTab) -> Text { tab.texts(css(".guide h2")).join("") }
+// Presses the guide's main button, whatever it says.
+pub fn press_on(tab: BrowserTab) { tab.click(css(".guide .primary")) }
 
-pub fn stage(tab: BrowserTab) -> Text { tab.texts(css(".guide .eyebrow")).join("") }
+// Presses the main button until the ibex is about to set off. The page would drop a quick second
+// press in the same place.
+pub fn go_to_route(tab: BrowserTab) {
+  while heading(tab) != "Watch the ibex" {
+    wait(600ms)
+    tab.click(css("main .primary"))
+  }
+}
+
+// Carries on with this outing, and gives the route that's due.
+pub fn resume(tab: BrowserTab, outing: Outing) -> Route {
+  tab.store(:local, "outing", "\{\"outing\":{json.encode(outing)}}")
+  tab.reload()
+  press_on(tab)
+  outing.underway?.next_climb()?.route else panic("the outing is underway")
+}
+
+// Presses the pace button until it shows this pace.
+pub fn choose_pace(tab: BrowserTab, pace: Str) {
+  for _ in 0..2 {
+    if pace_shown(tab) != "Pace {pace}" { tab.click(css(".pace-button")) }
+  }
+
+  expect pace_shown(tab) == "Pace {pace}"
+}
 
 // Plays a round going up, in which she leaves off the first ledge of every route.
 pub fn fall_three_times(tab: BrowserTab) {
@@ -99,16 +113,6 @@ pub fn climb_cleanly(tab: BrowserTab, routes: Int) {
   }
 }
 
-pub fn end_outing(tab: BrowserTab) {
-  tab.click("End outing")
-  tab.click("End it")
-}
-
-pub fn outings_listed(tab: BrowserTab) -> Int {
-  tab.click("Logbook")
-  tab.count(css("tbody button"))
-}
-
 // Plays from the first screen to the route card. She leaves off the first ledge of any route that's
 // longer than her limit, which may depend on the route and on whether she's going down.
 pub fn play_outing(tab: BrowserTab, limit: fn(Route, Bool) -> Int) {
@@ -122,7 +126,12 @@ pub fn play_outing(tab: BrowserTab, limit: fn(Route, Bool) -> Int) {
   }
 }
 
-// The ledges as a drawn line lists them.
-pub fn points(ledges: [Ledge]) -> Text {
-  ledges.map(ledge => cliff.position(ledge)).map(at => "{at.x},{at.y}").join(" ")
+pub fn end_outing(tab: BrowserTab) {
+  tab.click("End outing")
+  tab.click("End it")
+}
+
+pub fn erase_in(tab: BrowserTab) {
+  tab.click("Erase logbook")
+  tab.click("Erase")
 }
