@@ -2,7 +2,7 @@ import test_tabs { BrowserTab, css, open_tab, wait }
 import ./cliff
 import ./ledges { name_of }
 import ./helpers/player { answer, fall_three_times, press_on, tap_all, watch }
-import ./helpers/reader { heading, is_standing_at, ledge_under, stage }
+import ./helpers/reader { eyebrow, heading, is_standing_at, ledge_under }
 
 with test_tabs
 
@@ -83,20 +83,20 @@ test "she runs out of rope after sixteen taps" {
 test "practice can be repeated, and isn't part of the outing" {
   tab = open_tab("/")
   tab.click("Practice first")
-  expect stage(tab) == "Going up · 3 ledges · Practice"
+  expect eyebrow(tab) == "Going up · 3 ledges · Practice"
   answer(tab, watch(tab))
   tab.click("Practice again")
   answer(tab, watch(tab)[1..])
   tab.click("Climb for real")
 
-  expect stage(tab) == "Going up · 4 ledges · Route 1 of 3"
+  expect eyebrow(tab) == "Going up · 4 ledges · Route 1 of 3"
 }
 
 test "one clean route in a round earns longer ones" {
   tab = open_tab("/")
   for number in 1..=3 {
     press_on(tab)
-    expect stage(tab) == "Going up · 4 ledges · Route {number} of 3"
+    expect eyebrow(tab) == "Going up · 4 ledges · Route {number} of 3"
     answer(tab, watch(tab)[if number == 2 { 0 } else { 1 }..])
   }
 
@@ -113,7 +113,7 @@ test "after three falls she turns around, and has to retrace routes backward" {
   expect heading(tab) == "A clean climb"
 
   tab.click("Climb for real")
-  expect stage(tab) == "Going down · 4 ledges · Route 1 of 2"
+  expect eyebrow(tab) == "Going down · 4 ledges · Route 1 of 2"
   expect is_standing_at(tab, "climber", 258, 118)
   answer(tab, watch(tab))
   expect heading(tab) == "3 mistakes"

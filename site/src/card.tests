@@ -1,6 +1,6 @@
 import test_tabs { css, open_tab }
-import ./helpers/player { answer, play_outing, press_on, watch }
-import ./helpers/reader { points, stage }
+import ./helpers/player { answer, end_outing, play_outing, press_on, watch }
+import ./helpers/reader { eyebrow, headline_shown, points }
 
 with test_tabs
 
@@ -17,7 +17,7 @@ test "the card of a climber who is thrown by crossings" {
     }
   })
 
-  expect tab.texts(css(".headline h2")) == ["Crossings make you fall"]
+  expect headline_shown(tab) == "Crossings make you fall"
   expect tab.has_text(css(".headline"), "Length plays its part too.")
   expect tab.texts(css("#spans-up dt")) == ["Tidy", "Tangled", "Leaping"]
   expect tab.texts(css("#spans-up dd")) == ["6", "4", "5"]
@@ -49,14 +49,14 @@ test "the card of a climber who is thrown by crossings" {
     """
 
   tab.click("Climb again")
-  expect stage(tab) == "Going up · 4 ledges · Route 1 of 3"
+  expect eyebrow(tab) == "Going up · 4 ledges · Route 1 of 3"
 }
 
 test "the card of a climber who fell off everything claims nothing" {
   tab = open_tab("/")
   play_outing(tab, (_, _) => 0)
 
-  expect tab.texts(css(".headline h2")) == ["It's too close to call"]
+  expect headline_shown(tab) == "It's too close to call"
   expect tab.texts(css(".spans dd")) == ["<4", "<4", "<4", "<4", "<4"]
   expect tab.texts(css(".badge")) == ["Too few climbs", "No sign", "Too few climbs"]
 }
@@ -72,12 +72,11 @@ test "the card draws each route that she climbed, under its own kind" {
     drawn[tab.texts(css(".measures strong")).join("")] = points(route)
   }
 
-  tab.click("End outing")
-  tab.click("End it")
+  end_outing(tab)
 
   for label, line in drawn {
     expect tab.attribute(css(".round svg[aria-label='{label}'] polyline"), "points") == line
   }
 
-  expect drawn.size == 3 and tab.texts(css(".headline h2")) == ["Nothing made you fall"]
+  expect drawn.size == 3 and headline_shown(tab) == "Nothing made you fall"
 }

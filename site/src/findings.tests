@@ -1,14 +1,13 @@
 import random
-import test_tabs { BrowserTab, css }
+import test_tabs { css }
 import ./climb { Direction }
 import ./logbook { Entry }
 import ./outing { Outing }
+import ./helpers/reader { headline_shown }
 import ./helpers/samples { entry_with, play }
-import ./helpers/saves { open_logbook }
+import ./helpers/saves { open_logbook, stored_list }
 
 with test_tabs
-
-fn headline(tab: BrowserTab) -> Text { tab.texts(css(".headline h2")).join("") }
 
 test "each verdict is put in its own words, over the signs that it rests on" {
   ((tidy, tangled, leaping), title, reason, signs) = each(
@@ -39,9 +38,9 @@ test "each verdict is put in its own words, over the signs that it rests on" {
     ),
     ((11, 11, 9), "It's too close to call", "any one cause", ["No sign", "No sign", "No sign"]),
   )
-  tab = open_logbook([entry_with(1, tidy, tangled, leaping)])
+  tab = open_logbook(stored_list([entry_with(1, tidy, tangled, leaping)]))
 
-  expect headline(tab) == title and tab.has_text(css(".headline p"), reason)
+  expect headline_shown(tab) == title and tab.has_text(css(".headline p"), reason)
   expect tab.texts(css(".badge")).join(", ") == signs.join(", ")
 }
 
@@ -53,7 +52,7 @@ test "the caveat points to the trial of just the shapes that have a weak sign" {
     ((7, 6, 5), "put crossings or long leaps on trial"),
     ((9, 9, 9), "climb again"),
   )
-  tab = open_logbook([entry_with(1, tidy, tangled, leaping)])
+  tab = open_logbook(stored_list([entry_with(1, tidy, tangled, leaping)]))
   if each(false, true) { tab.click(css("tbody button")) }
 
   expect tab.has_text(css(".headline"), "That could still be luck, so {advice} to be surer.")
@@ -61,7 +60,7 @@ test "the caveat points to the trial of just the shapes that have a weak sign" {
 }
 
 test "a copy of an unsure card says that it's unsure" {
-  tab = open_logbook([entry_with(1, 7, 6, 7)])
+  tab = open_logbook(stored_list([entry_with(1, 7, 6, 7)]))
   tab.click(css("tbody button"))
   tab.click("Copy as text")
 
@@ -72,12 +71,12 @@ test "a copy of an unsure card says that it's unsure" {
 test "a copy of any card has its headline, and is as sure as it is" {
   set_time_limit(2m)
   (tidy, tangled, leaping) = (each(4, 7, 11), each(5, 7, 11), each(5, 11))
-  tab = open_logbook([entry_with(1, tidy, tangled, leaping)])
+  tab = open_logbook(stored_list([entry_with(1, tidy, tangled, leaping)]))
   tab.click(css("tbody button"))
   tab.click("Copy as text")
 
   copied = tab.copied() else ""
-  expect copied.contains(headline(tab))
+  expect copied.contains(headline_shown(tab))
   expect copied.contains("luck") == tab.has_text(css(".headline"), "luck")
 }
 
@@ -98,11 +97,11 @@ test "wherever she gives up, she's told that nothing made her fall only if nothi
   routes = each(3..=6)
   fall_at = each(0..=routes)
   is_praise_due = fall_at == routes
-  tab = open_logbook([given_up(routes, fall_at)])
-  expect (headline(tab) == "Nothing made you fall") == is_praise_due
+  tab = open_logbook(stored_list([given_up(routes, fall_at)]))
+  expect (headline_shown(tab) == "Nothing made you fall") == is_praise_due
 
   tab.click(css("tbody button"))
-  expect (headline(tab) == "Nothing made you fall") == is_praise_due
+  expect (headline_shown(tab) == "Nothing made you fall") == is_praise_due
 
   tab.click("Copy as text")
   expect (tab.copied() else "").contains("Nothing made you fall") == is_praise_due
@@ -121,7 +120,7 @@ test "an erratic climber's figures add up, and her headline agrees with her sign
   seed = each(0..40)
   outing = play(seed: seed, (kind, stage) => erratic(seed, kind, stage.direction, stage.length))
   stages = outing.rounds.map(round => round.stage())
-  tab = open_logbook([Entry { ended: Clock.now(), outing }])
+  tab = open_logbook(stored_list([Entry { ended: Clock.now(), outing }]))
   is_on_card = each(false, true)
   if is_on_card { tab.click(css("tbody button")) }
 
@@ -149,8 +148,8 @@ test "an erratic climber's figures add up, and her headline agrees with her sign
       .map(it => it == "Weak sign" or it == "Strong sign")
     else panic("there are three suspects")
   told = tab.texts(css(".headline")).join("")
-  expect headline(tab).contains("Crossings") == crossings
-  expect headline(tab).contains("ong leaps") == leaps
-  expect headline(tab).contains("Length") == (length and not crossings and not leaps)
+  expect headline_shown(tab).contains("Crossings") == crossings
+  expect headline_shown(tab).contains("ong leaps") == leaps
+  expect headline_shown(tab).contains("Length") == (length and not crossings and not leaps)
   expect told.contains("Length plays its part too.") == (length and (crossings or leaps))
 }

@@ -1,12 +1,11 @@
 // Taps by one finger or several.
-import json
 import random
 import test_tabs { BrowserTab, css, open_blank_tab, wait }
 import ./cliff { Ledge }
-import ./progress { Progress }
 import ./helpers/player { answer, fall_three_times, press_on, watch }
 import ./helpers/reader { heading }
 import ./helpers/samples { entry_with }
+import ./helpers/saves { round_underway, stored_list }
 
 with test_tabs
 
@@ -51,7 +50,7 @@ fn take_turn(tab: BrowserTab, way: Way) -> List<Ledge> {
       tab.click("Start down")
     }
     :on_trial => {
-      tab.store(:local, "logbook", "\{\"entries\":[{json.encode(entry_with(1, 5, 5, 5))}]}")
+      tab.store(:local, "logbook", stored_list([entry_with(1, 5, 5, 5)]))
       tab.click("Logbook")
       tab.click("Put crossings on trial")
     }
@@ -161,6 +160,5 @@ test "however her fingers overlap, her answer is the ledges that she tapped, as 
   tapped = fidget(tab, each(0..8))
   answer(tab, [])
 
-  saved = json.decode<Progress>(tab.stored(:local, "outing") else "")
-  expect saved.underway()?.answers.first() == tapped
+  expect round_underway(tab).answers.first() == tapped
 }

@@ -4,8 +4,10 @@ import random { Rng }
 import test_tabs { BrowserTab, css, open_tab, role, wait }
 import ./cliff { Ledge }
 import ./helpers/interruptions { unheard }
-import ./helpers/player { answer, choose_pace, end_outing, erase_in, go_to_route, watch }
-import ./helpers/reader { heading, outings_listed, pace_shown, stage, verdicts_listed }
+import ./helpers/player {
+  answer, choose_pace, climb_cleanly, end_outing, erase_in, go_to_route, watch,
+}
+import ./helpers/reader { eyebrow, heading, outings_listed, pace_shown, verdicts_listed }
 import ./helpers/samples { entry_with }
 import ./helpers/trial_player { end_trial, play_pairs, start_trial }
 
@@ -22,44 +24,36 @@ fn while_full(tab: BrowserTab, steps: fn()) {
   tab.set_storage_full(false)
 }
 
-// From any screen, she climbs so many routes cleanly.
-fn climb(tab: BrowserTab, routes: Int) {
-  for _ in 0..routes {
-    go_to_route(tab)
-    answer(tab, watch(tab))
-  }
-}
-
 test "after a failed save, an outing that another tab ends is logged once, and the next is saved" {
   set_time_limit(2m)
   first = open_tab("/")
-  climb(first, 3)
-  while_full(first, () => climb(first, 1))
+  climb_cleanly(first, 3)
+  while_full(first, () => climb_cleanly(first, 1))
   second = open_tab("/")
-  climb(second, 3)
+  climb_cleanly(second, 3)
   end_outing(second)
   expect not first.is_visible("End outing")
 
-  climb(first, 6)
+  climb_cleanly(first, 6)
   first.reload()
   expect outings_listed(first) == 1
   expect first.texts(css("tbody tr > :not(:first-child)")) == ["5", "5", "5", "–", "–"]
   first.click("Back to the cliff")
   wait(1s)
   first.click("Carry on")
-  expect stage(first) == "Going up · 6 ledges · Route 1 of 3"
+  expect eyebrow(first) == "Going up · 6 ledges · Route 1 of 3"
 }
 
 test "after a failed save, a trial that another tab ends is logged once, and the next outing is saved" {
   set_time_limit(2m)
   first = start_trial(6)
   _ = play_pairs(first, [(0, 1)])
-  while_full(first, () => climb(first, 1))
+  while_full(first, () => climb_cleanly(first, 1))
   second = open_tab("/")
   end_trial(second)
   expect not first.is_visible("End trial")
 
-  climb(first, 1)
+  climb_cleanly(first, 1)
   first.reload()
   expect first.is_visible("End outing")
   first.click("Logbook")
@@ -69,14 +63,16 @@ test "after a failed save, a trial that another tab ends is logged once, and the
 test "an outing whose end wasn't saved is listed once, after another tab has ended it too" {
   set_time_limit(2m)
   (first, second) = (open_tab("/"), open_tab("/"))
-  climb(first, 3)
+  climb_cleanly(first, 3)
   while_full(first, () => {
     end_outing(first)
     expect outings_listed(first) == 1
   })
 
   end_outing(second)
-  climb(second, 3)
+  second.click("Climb again")
+  answer(second, watch(second))
+  climb_cleanly(second, 2)
   end_outing(second)
   expect outings_listed(second) == 2 and first.count(css("tbody button")) == 2
 
@@ -115,8 +111,9 @@ fn play_on(tab: BrowserTab, edit books: Books, edit rng: Rng) {
   edit played = books.unfinished else panic("she has begun one")
   go_to_route(tab)
   due = if played.is_trial { "Pair {played.rounds + 1}" } else { "Going up · {played.rounds + 4}" }
-  expect stage(tab).starts_with(due) and stage(tab).contains("Route 1")
-  climb(tab, if played.is_trial { 2 } else { 3 })
+  expect eyebrow(tab).starts_with(due) and eyebrow(tab).contains("Route 1")
+  answer(tab, watch(tab))
+  climb_cleanly(tab, if played.is_trial { 1 } else { 2 })
   played.rounds += 1
 }
 
@@ -167,14 +164,14 @@ test "whenever storage fills, each tab has what's saved, and her own play that n
 test "no round goes unsaved without her being told, even after she has dismissed the notice" {
   set_time_limit(2m)
   first = open_tab("/")
-  while_full(first, () => climb(first, 1))
+  while_full(first, () => climb_cleanly(first, 1))
   first.set_storage_full(true)
-  climb(first, 2)
+  climb_cleanly(first, 2)
   expect first.texts(role(:alert)) == ["Your latest climbs couldn't be saved."]
 
   first.set_storage_full(false)
   is_replaced = each(false, true)
-  climb(if is_replaced { open_tab("/") } else { copy first }, 1)
+  climb_cleanly(if is_replaced { open_tab("/") } else { copy first }, 1)
   expect not first.is_visible("Your latest climbs couldn't be saved.")
   expect first.has_text(css("body"), "couldn't be saved here is lost") == is_replaced
 }
@@ -182,8 +179,8 @@ test "no round goes unsaved without her being told, even after she has dismissed
 test "a tab that has missed what another did catches up before it saves" {
   set_time_limit(2m)
   tab = open_tab("/")
-  climb(tab, 3)
-  while_full(tab, () => climb(tab, 1))
+  climb_cleanly(tab, 3)
+  while_full(tab, () => climb_cleanly(tab, 1))
   unheard(tab, other => {
     other.reload()
     end_outing(other)
@@ -198,7 +195,7 @@ test "a tab that has missed what another did catches up before it saves" {
 test "a route whose showing wasn't saved can't be answered once another tab has shown it" {
   set_time_limit(2m)
   tab = open_tab("/")
-  climb(tab, 1)
+  climb_cleanly(tab, 1)
   go_to_route(tab)
   var route = List<Ledge>()
   while_full(tab, () => route = watch(tab))
@@ -221,9 +218,9 @@ test "a route whose showing wasn't saved can't be answered once another tab has 
 test "a yes to ending an outing that was never saved doesn't end another tab's" {
   set_time_limit(2m)
   (first, second) = (open_tab("/"), open_tab("/"))
-  while_full(first, () => climb(first, 1))
+  while_full(first, () => climb_cleanly(first, 1))
   first.click("End outing")
-  climb(second, 1)
+  climb_cleanly(second, 1)
   first.click("End it")
 
   expect second.is_visible("End outing")
@@ -235,7 +232,7 @@ test "a tab that had no room for its logbook follows the tab that has, and loses
   first.store(:local, "outing", "\{\"unlogged\":[{json.encode(entry_with(1, 4, 4, 4))}]}")
   while_full(first, () => {
     first.reload()
-    climb(first, 3)
+    climb_cleanly(first, 3)
   })
 
   second = open_tab("/")

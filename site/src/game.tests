@@ -1,20 +1,21 @@
-import json { Json }
 import test_tabs { css, open_tab, wait }
-import ./helpers/player { answer, fall_three_times, press_on, tap_all, watch }
-import ./helpers/reader { heading, stage }
+import ./helpers/player {
+  answer, climb_cleanly, end_outing, fall_three_times, press_on, tap_all, watch,
+}
+import ./helpers/reader { eyebrow, heading, headline_shown }
 import ./helpers/samples { route_over }
+import ./helpers/saves { climbs_in, logged_rounds }
 
 with test_tabs
 
 test "a reload between routes keeps her finished climbs" {
   set_time_limit(2m)
   tab = open_tab("/")
-  press_on(tab)
-  answer(tab, watch(tab))
+  climb_cleanly(tab, 1)
 
   tab.reload()
   tab.click("Carry on")
-  expect stage(tab) == "Going up · 4 ledges · Route 2 of 3"
+  expect eyebrow(tab) == "Going up · 4 ledges · Route 2 of 3"
   expect watch(tab).size == 4 and tab.is_visible("0 tapped")
 }
 
@@ -27,7 +28,7 @@ test "a reload in the middle of a fall doesn't undo it" {
 
   tab.reload()
   tab.click("Carry on")
-  expect stage(tab) == "Going up · 4 ledges · Route 2 of 3"
+  expect eyebrow(tab) == "Going up · 4 ledges · Route 2 of 3"
 }
 
 test "after a reload on the way down, she's reminded to go backward" {
@@ -42,23 +43,17 @@ test "after a reload on the way down, she's reminded to go backward" {
 test "two tabs share one outing" {
   set_time_limit(2m)
   (first, second) = (open_tab("/"), open_tab("/"))
-  press_on(first)
-  answer(first, watch(first))
+  climb_cleanly(first, 1)
   second.click("Carry on")
 
-  expect stage(second) == "Going up · 4 ledges · Route 2 of 3"
+  expect eyebrow(second) == "Going up · 4 ledges · Route 2 of 3"
 }
 
 test "ending early scores only whole rounds" {
   set_time_limit(2m)
   tab = open_tab("/")
-  for _ in 0..4 {
-    press_on(tab)
-    answer(tab, watch(tab))
-  }
-
-  tab.click("End outing")
-  tab.click("End it")
+  climb_cleanly(tab, 4)
+  end_outing(tab)
 
   expect tab.texts(css(".spans dd")) == ["4", "4", "4", "–", "–"]
 }
@@ -71,10 +66,9 @@ test "a climber who falls and then gives up isn't told that she never fell" {
     answer(tab, watch(tab)[skipped..])
   }
 
-  tab.click("End outing")
-  tab.click("End it")
+  end_outing(tab)
 
-  expect tab.texts(css(".headline h2")) == ["It's too close to call"]
+  expect headline_shown(tab) == "It's too close to call"
 }
 
 test "ending before a round is finished goes back to the start" {
@@ -103,11 +97,10 @@ test "she can play although nothing can be saved" {
   set_time_limit(2m)
   tab = open_tab("/")
   tab.set_storage_full(true)
-  press_on(tab)
-  answer(tab, watch(tab))
+  climb_cleanly(tab, 1)
   press_on(tab)
 
-  expect stage(tab) == "Going up · 4 ledges · Route 2 of 3"
+  expect eyebrow(tab) == "Going up · 4 ledges · Route 2 of 3"
 }
 
 test "a damaged save gives a fresh start" {
@@ -116,11 +109,8 @@ test "a damaged save gives a fresh start" {
   tab.reload()
   tab.click("Start climbing")
 
-  expect stage(tab) == "Going up · 4 ledges · Route 1 of 3"
+  expect eyebrow(tab) == "Going up · 4 ledges · Route 1 of 3"
 }
-
-data SavedLogbook { entries: List<logbook.Entry> }
-SavedLogbook is Json
 
 // Each of these is wrong in its own way, so an answer that's altered or misfiled would show.
 fn wrong_answers(route: List<Ledge>) -> List<List<Ledge>> {
@@ -146,16 +136,13 @@ test "the logbook keeps each answer as she tapped it, beside the route that she 
     played.push(Climb { route: route_over(route), direction, taps })
   }
 
-  saved = json.decode<SavedLogbook>(tab.stored(:local, "logbook") else "")
-  rounds = saved.entries.flat_map(entry => entry.outing.rounds)
-  expect rounds.flat_map(round => round.order.filter_map(kind => round.climb(kind))) == played
+  expect climbs_in(logged_rounds(tab)) == played
 }
 
 test "practice in the middle of an outing leaves its answers alone" {
   set_time_limit(2m)
   tab = open_tab("/")
-  press_on(tab)
-  answer(tab, watch(tab))
+  climb_cleanly(tab, 1)
   saved = tab.stored(:local, "outing")
   tab.reload()
   tab.click("Practice first")

@@ -1,7 +1,8 @@
 import test_tabs { BrowserTab, css, open_tab }
-import ./helpers/player { answer, fall_three_times, press_on, watch }
+import ./helpers/player { answer, end_outing, erase_in, fall_three_times, press_on, watch }
+import ./helpers/reader { headline_shown }
 import ./helpers/samples { entry_with, play }
-import ./helpers/saves { open_logbook }
+import ./helpers/saves { open_logbook, stored_list }
 
 with test_tabs
 
@@ -11,7 +12,7 @@ fn spans_in_row(tab: BrowserTab, number: Int) -> List<Text> {
 }
 
 test "the newest outing is listed first, and opens its own card" {
-  tab = open_logbook([entry_with(1, 7, 5, 6), entry_with(2, 5, 4, 8)])
+  tab = open_logbook(stored_list([entry_with(1, 7, 5, 6), entry_with(2, 5, 4, 8)]))
   expect spans_in_row(tab, 1) == ["5", "4", "8", "4", "<4"]
   expect spans_in_row(tab, 2) == ["7", "5", "6", "6", "4"]
 
@@ -21,18 +22,18 @@ test "the newest outing is listed first, and opens its own card" {
 }
 
 test "a weakness that one outing can't show comes out over several" {
-  one = open_logbook([entry_with(1, 6, 6, 5)])
-  expect one.texts(css(".headline h2")) == ["Length makes you fall"]
+  one = open_logbook(stored_list([entry_with(1, 6, 6, 5)]))
+  expect headline_shown(one) == "Length makes you fall"
 
-  four = open_logbook(List.filled_by(4, day => entry_with(day + 1, 6, 6, 5)))
-  expect four.texts(css(".headline h2")) == ["Long leaps make you fall"]
+  four = open_logbook(stored_list(List.filled_by(4, day => entry_with(day + 1, 6, 6, 5))))
+  expect headline_shown(four) == "Long leaps make you fall"
   expect four.is_visible("Leaping went worse in 4, better in 0.")
 }
 
 test "only the last ten outings are judged together" {
   set_time_limit(2m)
   tab = open_logbook(
-    List.filled_by(12, day => entry_with(day + 1, 5, if day < 2 { 3 } else { 5 }, 5))
+    stored_list(List.filled_by(12, day => entry_with(day + 1, 5, if day < 2 { 3 } else { 5 }, 5)))
   )
 
   expect tab.is_visible("Over your last 10 outings")
@@ -61,8 +62,7 @@ test "outings from two tabs are both kept" {
   tabs = [open_tab("/"), open_tab("/")]
   for tab in tabs {
     fall_three_times(tab)
-    tab.click("End outing")
-    tab.click("End it")
+    end_outing(tab)
   }
 
   tabs[0].click("Logbook")
@@ -71,13 +71,12 @@ test "outings from two tabs are both kept" {
 }
 
 test "erasing asks first, and leaves an empty logbook" {
-  tab = open_logbook([entry_with(1, 5, 5, 5)])
+  tab = open_logbook(stored_list([entry_with(1, 5, 5, 5)]))
   tab.click("Erase logbook")
   tab.press("escape")
   expect tab.count(css("tbody button")) == 1
 
-  tab.click("Erase logbook")
-  tab.click("Erase")
+  erase_in(tab)
   tab.reload()
   tab.click("Logbook")
   expect tab.is_visible("Finish an outing, and its route card will be kept here.")
@@ -91,7 +90,9 @@ test "each column sorts by its own spans" {
     ("Tidy down", 3),
     ("Tangled down", 4),
   )
-  tab = open_logbook([entry_with(1, 5, 7, 6), entry_with(2, 6, 5, 7), entry_with(3, 7, 6, 5)])
+  tab = open_logbook(stored_list([
+    entry_with(1, 5, 7, 6), entry_with(2, 6, 5, 7), entry_with(3, 7, 6, 5),
+  ]))
   tab.click(css("th button", text: label))
   spans = [1, 2, 3].map(row => copy spans_in_row(tab, row)[column])
 
@@ -99,10 +100,10 @@ test "each column sorts by its own spans" {
 }
 
 test "a verdict that rests on two rounds is said to be unsure" {
-  unsure = open_logbook([entry_with(1, 7, 6, 7)])
+  unsure = open_logbook(stored_list([entry_with(1, 7, 6, 7)]))
   expect unsure.has_text(css(".headline"), "could still be luck")
 
-  sure = open_logbook([entry_with(1, 7, 5, 7)])
+  sure = open_logbook(stored_list([entry_with(1, 7, 5, 7)]))
   expect not sure.has_text(css(".headline"), "could still be luck")
 }
 
@@ -124,7 +125,7 @@ fn length_finding(tab: BrowserTab) -> List<Text> {
 
 test "one good day doesn't clear length, and its own card is judged alone" {
   set_time_limit(2m)
-  tab = open_logbook(outings_with([(5, 4)].repeat(9) + [(8, 4)]))
+  tab = open_logbook(stored_list(outings_with([(5, 4)].repeat(9) + [(8, 4)])))
   expect length_finding(tab)
     == ["Length makes you fall", "Strong sign", "Up to 5 10 of 40", "Over 5 10 of 13"]
 
@@ -135,11 +136,11 @@ test "one good day doesn't clear length, and its own card is judged alone" {
 
 test "the longer routes go by the lower of two outings, and not by a flawless one" {
   set_time_limit(2m)
-  two = open_logbook(outings_with([(5, 4), (8, 4)]))
+  two = open_logbook(stored_list(outings_with([(5, 4), (8, 4)])))
   expect length_finding(two)
     == ["Length makes you fall", "Weak sign", "Up to 5 2 of 8", "Over 5 2 of 5"]
 
-  ten = open_logbook(outings_with([(6, 5)].repeat(9) + [(10, 10)]))
+  ten = open_logbook(stored_list(outings_with([(6, 5)].repeat(9) + [(10, 10)])))
   expect length_finding(ten)
     == ["Length makes you fall", "Weak sign", "Up to 5 0 of 40", "Over 5 18 of 37"]
 }

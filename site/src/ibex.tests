@@ -1,9 +1,8 @@
-import json
 import random
 import test_tabs { css, open_tab, wait }
 import ./outing { Outing }
-import ./progress { Progress }
 import ./helpers/player { choose_pace, expect_even_stroll, resume, watch }
+import ./helpers/saves { route_due }
 
 with test_tabs
 
@@ -46,8 +45,7 @@ test "the route that takes an interrupted one's place is shown at the same pace"
   tab.show()
   tab.click("Watch a new route")
 
-  saved = json.decode<Progress>(tab.stored(:local, "outing") else "")
-  expect_even_stroll(tab, saved.bookmark()?.round.next_climb()?.route else panic("a route is due"))
+  expect_even_stroll(tab, route_due(tab))
 }
 
 test "on the summit, the ibex faces the same way whichever side it came from" {

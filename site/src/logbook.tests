@@ -1,8 +1,8 @@
 import test_tabs { BrowserTab, css, open_tab }
-import ./helpers/player { erase_in, fall_three_times }
+import ./helpers/player { end_outing, erase_in, fall_three_times }
 import ./helpers/reader { notices }
 import ./helpers/samples { entry_with }
-import ./helpers/saves { all_stored, misspell, stored_as }
+import ./helpers/saves { all_stored, misspell, open_logbook, stored_as }
 
 with test_tabs
 
@@ -10,20 +10,11 @@ fn three_outings() -> List<Text> {
   [4, 5, 6].map(span => json.encode(entry_with(span, span, span, span)))
 }
 
-fn open_stored(text: Str) -> BrowserTab {
-  tab = open_tab("/")
-  tab.store(:local, "logbook", text)
-  tab.reload()
-  tab.click("Logbook")
-  tab
-}
-
 // Goes from the logbook through a short outing, and back to it by way of a reload.
 fn log_another(tab: BrowserTab) {
   tab.click("Back to the cliff")
   fall_three_times(tab)
-  tab.click("End outing")
-  tab.click("End it")
+  end_outing(tab)
   tab.reload()
   tab.click("Logbook")
 }
@@ -32,7 +23,7 @@ fn listed(tab: BrowserTab) -> Int { tab.count(css("tbody button")) }
 
 test "one damaged outing doesn't hide the others, and Erase removes them all" {
   set_time_limit(2m)
-  tab = open_stored(misspell(stored_as(three_outings()), "order", "ordex"))
+  tab = open_logbook(misspell(stored_as(three_outings()), "order", "ordex"))
   expect listed(tab) == 2 and tab.is_visible("Over your last 2 outings")
   expect notices(tab) == ["1 outing couldn't be read."]
 
@@ -70,7 +61,7 @@ test "whatever the damage, and wherever it is, the other outings are listed" {
   var outings = three_outings()
   at = each(0..3)
   outings[at] = each(damaged_copies(outings[at]))
-  tab = open_stored(stored_as(outings))
+  tab = open_logbook(stored_as(outings))
 
   expect spans_listed(tab) == [6, 5, 4].filter(span => span != at + 4).map(span => "{span}")
   expect notices(tab) == ["1 outing couldn't be read."]
@@ -84,7 +75,7 @@ test "a save keeps every outing just as it was, and Erase keeps none, whichever 
   outings =
     three_outings().map(it => if each(false, true) { it.replace("order", "ordex") } else { it })
   damaged = outings.count(it => it.contains("ordex"))
-  tab = open_stored(stored_as(outings))
+  tab = open_logbook(stored_as(outings))
   told = notices(tab)
   expect listed(tab) == 3 - damaged and tab.is_visible("Erase logbook")
   expect told
@@ -102,7 +93,7 @@ test "the last ten readable outings are judged together" {
   set_time_limit(2m)
   outings =
     List.filled_by(11, day => json.encode(entry_with(day + 1, 5, if day < 2 { 3 } else { 5 }, 5)))
-  tab = open_stored(stored_as(outings + ["null", "null"]))
+  tab = open_logbook(stored_as(outings + ["null", "null"]))
 
   expect tab.is_visible("Over your last 10 outings")
     and notices(tab) == ["2 outings couldn't be read."]
@@ -113,7 +104,7 @@ test "a logbook that can't be split is owned up to, kept through a save, and can
   set_time_limit(2m)
   whole = stored_as(three_outings())
   text = each(whole.first_bytes(whole.size / 2), misspell(whole, "entries", "entriex"), "[{whole}]")
-  tab = open_stored(text)
+  tab = open_logbook(text)
   expect listed(tab) == 0 and notices(tab) == ["The logbook couldn't be read."]
 
   if each(false, true) {
@@ -129,7 +120,7 @@ test "a logbook that can't be split is owned up to, kept through a save, and can
 
 test "Erase works when storage is full" {
   whole = stored_as(three_outings())
-  tab = open_stored(whole.first_bytes(whole.size / each(1, 2)))
+  tab = open_logbook(whole.first_bytes(whole.size / each(1, 2)))
   tab.set_storage_full(true)
   erase_in(tab)
 
@@ -139,7 +130,7 @@ test "Erase works when storage is full" {
 test "a logbook that's spoiled twice loses neither text" {
   set_time_limit(2m)
   [first, second, _] = three_outings() else panic("there are three")
-  tab = open_stored(first)
+  tab = open_logbook(first)
   log_another(tab)
   tab.store(:local, "logbook", second)
   tab.reload()
@@ -153,7 +144,7 @@ test "a logbook that's spoiled twice loses neither text" {
 
 test "outings that an earlier version set aside are listed once, and erased in every tab" {
   [first, second, third] = three_outings() else panic("there are three")
-  tab = open_stored(stored_as([third]))
+  tab = open_logbook(stored_as([third]))
   tab.store(:local, "logbook.unread", stored_as([misspell(first, "order", "ordex"), second, third]))
   tab.store(:local, "logbook.replaced", stored_as([first]))
   other = open_tab("/")
@@ -172,7 +163,7 @@ test "outings in the words of earlier versions are still read" {
   entry = `{"ended":"2026-12-01T10:00:00.250Z","outing":{"rounds":[ROUND]REST}}`
     .replace("ROUND", round.replace("ROUTES", routes))
     .replace("REST", each("", `,"has_fall_in_dropped_round":true`))
-  tab = open_stored(stored_as([entry]))
+  tab = open_logbook(stored_as([entry]))
 
   expect spans_listed(tab) == ["4"] and notices(tab).is_empty()
 }

@@ -5,7 +5,9 @@ import ./helpers/interruptions { Interruption, interrupt }
 import ./helpers/player {
   answer, climb_cleanly, end_outing, fall_three_times, press_on, tap_all, watch,
 }
-import ./helpers/reader { heading, is_standing_at, ledge_under, outings_listed, stage }
+import ./helpers/reader {
+  eyebrow, heading, headline_shown, is_standing_at, ledge_under, outings_listed,
+}
 import ./helpers/saves { routes_underway }
 
 with test_tabs
@@ -13,10 +15,10 @@ with test_tabs
 // Checks that she's told why the round starts over, and goes on to its first route.
 fn start_over(tab: BrowserTab, why: Str, at: Str) {
   expect heading(tab) == "The round starts over" and tab.has_text(css(".guide"), why)
-  expect stage(tab) == at
+  expect eyebrow(tab) == at
   wait(1s)
   press_on(tab)
-  expect stage(tab) == at
+  expect eyebrow(tab) == at
 }
 
 test "a reload in her turn starts the round over, and only a fall is remembered of it" {
@@ -43,7 +45,7 @@ test "a reload in her turn starts the round over, and only a fall is remembered 
   expect tab.texts(css(".round h4")) == ["4 ledges", "5 ledges"]
   expect tab.texts(css(".round figcaption")).join(" ") == "Clean Clean Clean Clean Clean Clean"
   expect tab.texts(css("#spans-up dd")) == ["5", "5", "5"]
-  expect tab.texts(css(".headline h2")) == ["It's too close to call"]
+  expect headline_shown(tab) == "It's too close to call"
 }
 
 // The ibex leaves the meadow after a second, and her turn comes at 5.4 seconds.
@@ -64,7 +66,7 @@ test "an interruption costs the round just when it would give her a second look"
     return
   }
 
-  expect stage(tab) == "Going up · 4 ledges · Route 2 of 3" and routes_underway(tab) == routes
+  expect eyebrow(tab) == "Going up · 4 ledges · Route 2 of 3" and routes_underway(tab) == routes
   if moment >= 1s { expect heading(tab) == "Your turn 0 tapped" }
   if moment < 1s and not how.leaves_tab { expect heading(tab) == "The ibex waited for you" }
 }
@@ -78,14 +80,14 @@ test "the help is free in the meadow and in her turn, but hiding the ibex's clim
   _ = interrupt(tab, :help)
   tab.click("Watch from the start")
   route = watch(tab)
-  expect routes.has(route) and stage(tab) == "Going up · 4 ledges · Route 2 of 3"
+  expect routes.has(route) and eyebrow(tab) == "Going up · 4 ledges · Route 2 of 3"
 
   _ = interrupt(tab, :help)
   answer(tab, route)
   expect heading(tab) == "A clean climb"
 
   press_on(tab)
-  expect stage(tab) == "Going up · 4 ledges · Route 3 of 3"
+  expect eyebrow(tab) == "Going up · 4 ledges · Route 3 of 3"
   wait(2500ms)
   _ = interrupt(tab, :hiding)
   expect is_standing_at(tab, "ibex", 320, 790)
@@ -104,7 +106,7 @@ test "carrying on in another tab takes the turn from this one" {
   expect heading(first) == "Your outing has moved on"
   expect first.attribute(css(".scene"), "inert") is not none
   first.click("Carry on")
-  expect stage(first) == "Going up · 4 ledges · Route 2 of 3"
+  expect eyebrow(first) == "Going up · 4 ledges · Route 2 of 3"
   answer(first, watch(first))
   climb_cleanly(first, 1)
   end_outing(first)

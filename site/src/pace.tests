@@ -2,9 +2,9 @@
 import json
 import test_tabs { BrowserTab, css, open_tab, wait }
 import ./helpers/player { answer, choose_pace, climb_cleanly, end_outing, press_on, watch_for }
-import ./helpers/reader { notices, pace_shown, verdict }
+import ./helpers/reader { headline_shown, notices, pace_shown }
 import ./helpers/samples { entry_with, route_over }
-import ./helpers/saves { open_shelves, stored_as }
+import ./helpers/saves { open_logbook, stored_as }
 import ./helpers/trial_player { end_trial, open_card, start_trial }
 
 with test_tabs
@@ -65,7 +65,7 @@ test "a trial at Gentle says so, whatever she chooses later" {
     press_on(tab)
   }
 
-  expect verdict(tab) == "Crossings do make you fall"
+  expect headline_shown(tab) == "Crossings do make you fall"
   expect_pace(tab, "Gentle pace")
 
   choose_pace(tab, "Brisk")
@@ -95,7 +95,7 @@ test "a choice in the middle of a pair counts from the next one" {
 
 test "what was logged before there were paces was Steady, and a spoiled choice leaves it alone" {
   set_time_limit(2m)
-  tab = open_shelves(outings_before_paces, trials_before_paces)
+  tab = open_logbook(outings_before_paces, trials_before_paces)
   choose_pace(tab, "Brisk")
   if each(false, true) {
     tab.store(:local, "pace", "nonsense")
@@ -117,9 +117,9 @@ test "what was logged before there were paces was Steady, and a spoiled choice l
 
 test "the logbook says the same of its outings whatever their paces" {
   (first, second) = (json.encode(entry_with(1, 6, 4, 6)), json.encode(entry_with(2, 7, 5, 7)))
-  steady = open_shelves(stored_as([first, second]), stored_as([])).texts(css(".paper"))
+  steady = open_logbook(stored_as([first, second]), stored_as([])).texts(css(".paper"))
   brisk = second.replace(`"order"`, `"pace":"brisk","order"`)
-  tab = open_shelves(stored_as([first, brisk]), stored_as([]))
+  tab = open_logbook(stored_as([first, brisk]), stored_as([]))
   expect tab.texts(css(".paper")) == steady and tab.is_visible("Over your last 2 outings")
 
   tab.click(css("tbody tr:first-child button"))

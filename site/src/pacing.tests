@@ -5,10 +5,10 @@ import ./helpers/interruptions { Interruption, interrupt }
 import ./helpers/player {
   answer, choose_pace, erase_in, expect_even_stroll, press_on, tap_all, watch, watch_for,
 }
-import ./helpers/reader { heading, is_standing_at, ledge_under, pace_shown, stage }
+import ./helpers/reader { eyebrow, heading, is_standing_at, ledge_under, pace_shown }
 import ./helpers/samples { entry_with }
 import ./helpers/saves {
-  open_logbook, outing_before_trials, route_due, routes_underway, trial_before_paces,
+  open_logbook, outing_before_trials, route_due, routes_underway, stored_list, trial_before_paces,
 }
 
 with test_tabs
@@ -52,7 +52,7 @@ test "at Brisk the ibex leaps 0.7 seconds apart, and a skipped ledge is still on
 
 test "her choice is kept for every tab, for the first screen and practice, and through Erase" {
   set_time_limit(2m)
-  first = open_logbook([entry_with(1, 4, 4, 4)])
+  first = open_logbook(stored_list([entry_with(1, 4, 4, 4)]))
   choose_pace(first, "Gentle")
   first.reload()
   second = open_tab("/")
@@ -107,7 +107,7 @@ test "a choice in any tab, at any moment, interrupts nothing and leaves a round 
   answer(tab, route.ledges)
   for number in 2..=3 {
     press_on(tab)
-    expect stage(tab).ends_with("Route {number} of 3") and routes_underway(tab) == routes
+    expect eyebrow(tab).ends_with("Route {number} of 3") and routes_underway(tab) == routes
     answer(tab, watch_for(tab, first_turn))
   }
 
@@ -139,12 +139,12 @@ test "a round keeps its pace through a reload and practice, but not if it starts
   tab.click("Practice first")
   answer(tab, watch_for(tab, 3500ms))
   tab.click("Climb for real")
-  expect watch_for(tab, 7400ms).size == 4 and stage(tab).ends_with("Route 2 of 3")
+  expect watch_for(tab, 7400ms).size == 4 and eyebrow(tab).ends_with("Route 2 of 3")
 
   _ = interrupt(tab, :reload)
   wait(1s)
   tab.click("Watch a new route")
-  expect watch_for(tab, 4200ms).size == 4 and stage(tab).ends_with("Route 1 of 3")
+  expect watch_for(tab, 4200ms).size == 4 and eyebrow(tab).ends_with("Route 1 of 3")
 }
 
 test "an outing or a trial from before there were paces finishes its round at Steady" {

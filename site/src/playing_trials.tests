@@ -3,9 +3,11 @@ import json
 import test_tabs { BrowserTab, css }
 import ./route { Route }
 import ./helpers/player { erase_in, tap_all, watch }
-import ./helpers/reader { heading, notices, rulings, score, stage, verdict, verdicts_listed }
+import ./helpers/reader {
+  eyebrow, heading, headline_shown, notices, rulings, score, verdicts_listed,
+}
 import ./helpers/samples { entry_with, times, trial_on }
-import ./helpers/saves { all_stored, misspell, open_logbook, open_shelves, stored_as }
+import ./helpers/saves { all_stored, misspell, open_logbook, stored_as, stored_list }
 import ./helpers/trial_player {
   climb_route, end_trial, lengths_of, open_card, play_pairs, start_trial,
 }
@@ -17,9 +19,9 @@ fn standing(tab: BrowserTab) -> List<Text> { tab.texts(css(".standing")) }
 test "a climber who only falls from tangled routes convicts crossings in seven pairs" {
   set_time_limit(3m)
   tab = start_trial(6)
-  expect stage(tab) == "Pair 1 · 6 ledges · Route 1 of 2"
+  expect eyebrow(tab) == "Pair 1 · 6 ledges · Route 1 of 2"
   var routes = play_pairs(tab, times(3, (0, 1)))
-  expect stage(tab) == "Pair 3 · 6 ledges · Route 2 of 2"
+  expect eyebrow(tab) == "Pair 3 · 6 ledges · Route 2 of 2"
   expect standing(tab) == ["Tangled has gone worse 3 times and better 0."]
 
   tab.click("Next pair")
@@ -28,7 +30,7 @@ test "a climber who only falls from tangled routes convicts crossings in seven p
   expect lengths_of(routes) == [6].repeat(7) and not tab.is_visible("End trial")
 
   tab.click("See your trial card")
-  expect verdict(tab) == "Crossings do make you fall"
+  expect headline_shown(tab) == "Crossings do make you fall"
   expect score(tab) == "Worse 7, Better 0, Level 0, Tidy mistakes 0, Tangled mistakes 7"
   tab.click("Copy as text")
   expect (tab.copied() else "").lines()[..2] == [
@@ -45,7 +47,7 @@ test "from no span at all, the pairs follow her level until tangled has gone bet
   expect standing(tab) == ["Tangled has gone worse 1 time and better 4."]
 
   tab.click("See your trial card")
-  expect verdict(tab) == "No case against crossings"
+  expect headline_shown(tab) == "No case against crossings"
   expect score(tab) == "Worse 1, Better 4, Level 3, Tidy mistakes 9, Tangled mistakes 5"
 }
 
@@ -56,7 +58,7 @@ test "a trial can be won at its twentieth pair" {
   tab.click("See your trial card")
 
   expect lengths_of(routes) == [6].repeat(4) + [5].repeat(16)
-  expect verdict(tab) == "Crossings do make you fall" and tab.count(css(".round")) == 20
+  expect headline_shown(tab) == "Crossings do make you fall" and tab.count(css(".round")) == 20
   expect score(tab).starts_with("Worse 10, Better 3, Level 7")
 }
 
@@ -103,7 +105,7 @@ fn said_of_outings(tab: BrowserTab) -> List<Text> {
 
 test "trials change nothing that's said of her last ten outings" {
   set_time_limit(5m)
-  tab = open_logbook(List.filled_by(10, day => entry_with(day + 1, 6, 4 + day % 3, 6)))
+  tab = open_logbook(stored_list(List.filled_by(10, day => entry_with(day + 1, 6, 4 + day % 3, 6))))
   (said, stored) = (said_of_outings(tab), tab.stored(:local, "logbook"))
   tab.click("Put crossings on trial")
   _ = play_pairs(tab, times(7, (0, 1)))
@@ -131,7 +133,7 @@ test "Erase takes the outings and the trials, damaged or not, and leaves an unfi
   outing = json.encode(entry_with(1, 6, 6, 6))
   older = json.encode(trial_on(2, :crossings, times(7, (0, 1))))
   newer = misspell(json.encode(trial_on(3, :leaps, times(4, (1, 0)))), "order", "ordex")
-  tab = open_shelves(stored_as([outing]), stored_as([older, newer]))
+  tab = open_logbook(stored_as([outing]), stored_as([older, newer]))
   expect verdicts_listed(tab) == ["Crossings do make you fall"]
   expect tab.is_visible("Over your last outing") and notices(tab) == ["1 trial couldn't be read."]
 
@@ -146,7 +148,7 @@ test "Erase takes the outings and the trials, damaged or not, and leaves an unfi
   tab.click("Back to the cliff")
   expect tab.is_visible("Your trial of crossings is unfinished, at pair 2.")
   tab.click("Carry on")
-  expect stage(tab) == "Pair 2 · 6 ledges · Route 1 of 2"
+  expect eyebrow(tab) == "Pair 2 · 6 ledges · Route 1 of 2"
 }
 
 test "logging a trial keeps a damaged one, or text that couldn't be split" {
@@ -156,7 +158,7 @@ test "logging a trial keeps a damaged one, or text that couldn't be split" {
     (misspell(whole, "order", "ordex"), "1 trial couldn't be read."),
     (whole.first_bytes(300), "Some older trials in the logbook couldn't be read."),
   )
-  tab = open_shelves(stored_as([json.encode(entry_with(1, 6, 6, 6))]), stored_as([damaged]))
+  tab = open_logbook(stored_list([entry_with(1, 6, 6, 6)]), stored_as([damaged]))
   tab.click("Put crossings on trial")
   _ = play_pairs(tab, [(0, 1)])
   end_trial(tab)

@@ -1,16 +1,16 @@
 // One outing, played from several tabs.
-import json { Json }
+import json
 import random
 import test_tabs { BrowserTab, css, open_tab }
 import ./cliff { Ledge }
 import ./climb { Climb }
-import ./logbook { Entry }
 import ./helpers/interruptions { unheard }
 import ./helpers/player {
-  answer, climb_cleanly, end_outing, fall_three_times, go_to_route, press_on, watch,
+  answer, climb_cleanly, end_outing, erase_in, fall_three_times, go_to_route, press_on, watch,
 }
-import ./helpers/reader { heading, outings_listed, stage }
+import ./helpers/reader { eyebrow, heading, outings_listed }
 import ./helpers/samples { entry_with, route_over }
+import ./helpers/saves { climbs_in, logged_rounds, stored_as }
 
 with test_tabs
 
@@ -22,19 +22,10 @@ test "an outing outlasts its tab" {
 
   second = open_tab("/")
   second.click("Carry on")
-  expect stage(second) == "Going up · 7 ledges · Route 1 of 3"
+  expect eyebrow(second) == "Going up · 7 ledges · Route 1 of 3"
   end_outing(second)
   expect outings_listed(second) == 1
   expect second.texts(css("tbody tr > :not(:first-child)")) == ["6", "6", "6", "–", "–"]
-}
-
-data SavedLogbook { entries: List<Entry> }
-SavedLogbook is Json
-
-fn logged_climbs(tab: BrowserTab) -> List<Climb> {
-  saved = json.decode<SavedLogbook>(tab.stored(:local, "logbook") else `{"entries":[]}`)
-  rounds = saved.entries.flat_map(entry => entry.outing.rounds)
-  rounds.flat_map(round => round.order.filter_map(kind => round.climb(kind)))
 }
 
 // What the logbook should come to hold, going only by what she has seen and done.
@@ -43,8 +34,8 @@ data Diary { finished: List<Climb> = [], round: List<Climb> = [], owes_answer: B
 // Gets to her turn, and gives the route that she watched.
 fn take_turn(tab: BrowserTab, diary: Diary) -> Climb {
   go_to_route(tab)
-  is_down = stage(tab).starts_with("Going down")
-  expect stage(tab).ends_with("Route {diary.round.size + 1} of {if is_down { 2 } else { 3 }}")
+  is_down = eyebrow(tab).starts_with("Going down")
+  expect eyebrow(tab).ends_with("Route {diary.round.size + 1} of {if is_down { 2 } else { 3 }}")
   Climb { route: route_over(watch(tab)), direction: if is_down { :down } else { :up } }
 }
 
@@ -101,7 +92,7 @@ test "however she moves among tabs, each finished round is logged once, as she p
   }
 
   if tabs[0].is_visible("End outing") { end_outing(tabs[0]) }
-  expect not diary.finished.is_empty() and logged_climbs(tabs[1]) == diary.finished
+  expect not diary.finished.is_empty() and climbs_in(logged_rounds(tabs[1])) == diary.finished
 }
 
 // Carries on in this tab as far as her turn, and gives the route.
@@ -131,7 +122,7 @@ test "an answer isn't scored after another tab has moved on, even if this one ha
   expect tab.stored(:local, "outing") == saved
 
   tab.click(if climbs { "Carry on" } else { "Start climbing" })
-  expect stage(tab) == "Going up · 4 ledges · {due}"
+  expect eyebrow(tab) == "Going up · 4 ledges · {due}"
 }
 
 test "a route that another tab has shown isn't shown again, even if this one hadn't heard" {
@@ -186,29 +177,26 @@ test "if its end can't be saved, an outing is still there to end after a reload"
   fall_three_times(tab)
   tab.set_storage_full(true)
   end_outing(tab)
-  expect outings_listed(tab) == 1 and logged_climbs(tab).is_empty()
+  expect outings_listed(tab) == 1 and climbs_in(logged_rounds(tab)).is_empty()
 
   tab.set_storage_full(false)
   tab.reload()
   end_outing(tab)
-  expect outings_listed(tab) == 1 and logged_climbs(tab).size == 3
+  expect outings_listed(tab) == 1 and climbs_in(logged_rounds(tab)).size == 3
 }
 
 test "an outing that the logbook had no room for is logged later, once, unless she erases it" {
   entry = json.encode(entry_with(1, 4, 4, 4))
   tab = open_tab("/")
   tab.store(:local, "outing", "\{\"unlogged\":[{entry}]}")
-  if each(false, true) { tab.store(:local, "logbook", "\{\"entries\":[{entry}]}") }
+  if each(false, true) { tab.store(:local, "logbook", stored_as([entry])) }
   tab.set_storage_full(true)
   tab.reload()
   expect outings_listed(tab) == 1
 
   tab.set_storage_full(false)
   erases = each(false, true)
-  if erases {
-    tab.click("Erase logbook")
-    tab.click("Erase")
-  }
+  if erases { erase_in(tab) }
 
   for _ in 0..2 {
     tab.reload()
@@ -227,10 +215,9 @@ test "Erase leaves an unfinished outing alone" {
   answer(tab, watch(tab))
   tab.reload()
   expect outings_listed(tab) == 1
-  tab.click("Erase logbook")
-  tab.click("Erase")
+  erase_in(tab)
 
   tab.reload()
   tab.click("Carry on")
-  expect stage(tab) == "Going up · 4 ledges · Route 2 of 3"
+  expect eyebrow(tab) == "Going up · 4 ledges · Route 2 of 3"
 }

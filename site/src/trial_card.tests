@@ -4,16 +4,16 @@ import test_tabs { BrowserTab, css }
 import ./logbook { TrialEntry }
 import ./shape { Shape }
 import ./helpers/player { erase_in }
-import ./helpers/reader { notices, points, rulings, score, verdicts_listed }
+import ./helpers/reader { headline_shown, notices, points, rulings, score, verdicts_listed }
 import ./helpers/samples { entry_with, times, trial_on }
-import ./helpers/saves { all_stored, misspell, open_shelves, stored_as }
+import ./helpers/saves { all_stored, misspell, open_logbook, stored_as, stored_list }
 
 with test_tabs
 
-fn one_outing() -> Text { stored_as([json.encode(entry_with(1, 6, 6, 6))]) }
+fn one_outing() -> Text { stored_list([entry_with(1, 6, 6, 6)]) }
 
 fn open_trials(trials: [TrialEntry], outings: Str = one_outing()) -> BrowserTab {
-  open_shelves(outings, stored_as(trials.map(it => json.encode(it))))
+  open_logbook(outings, stored_list(trials))
 }
 
 test "a trial's card has its verdict, its counts, and every pair in order" {
@@ -23,7 +23,7 @@ test "a trial's card has its verdict, its counts, and every pair in order" {
   tab.click(css("#trials tbody button"))
 
   expect tab.texts(css(".paper > .eyebrow")) == ["Trial of crossings · Jan 2, 1970"]
-  expect tab.texts(css(".headline h2")) == ["No case against crossings"]
+  expect headline_shown(tab) == "No case against crossings"
   expect tab.has_text(css(".headline"), "A slight weakness can be missed.")
   expect score(tab) == "Worse 1, Better 4, Level 3, Tidy mistakes 9, Tangled mistakes 5"
   for at, length in [5, 5, 6, 7, 6, 5, 5, 5] {
@@ -63,7 +63,7 @@ test "each verdict has its own words, and only no case has the warning, copied o
   tab.click("Copy as text")
 
   copied = tab.copied() else ""
-  expect tab.texts(css(".headline h2")) == [words] and copied.contains(words)
+  expect headline_shown(tab) == words and copied.contains(words)
   expect tab.has_text(css(".headline"), "weakness") == words.starts_with("No case")
   expect copied.contains("weakness") == words.starts_with("No case")
 }
@@ -130,7 +130,7 @@ test "whatever the damage to one trial, it's counted, and hides nothing else" {
         `{"ended":"1970-01-01T00:00:00Z","trial":{"suspect":"leaps","pairs":[]}}`,
       ].list()
   )
-  tab = open_shelves(one_outing(), stored_as([older, damaged]))
+  tab = open_logbook(one_outing(), stored_as([older, damaged]))
 
   expect verdicts_listed(tab) == ["No case against crossings"]
   expect tab.is_visible("Over your last outing") and notices(tab) == ["1 trial couldn't be read."]
@@ -141,13 +141,13 @@ test "whatever the damage to one trial, it's counted, and hides nothing else" {
 
 test "text that can't be split hides only its own list" {
   (outings, trials) = (one_outing(), stored_as(two_trials()))
-  tab = open_shelves(outings, trials.first_bytes(500))
+  tab = open_logbook(outings, trials.first_bytes(500))
   expect notices(tab) == ["The trials in the logbook couldn't be read."]
   expect tab.is_visible("Over your last outing")
   erase_in(tab)
   expect notices(tab).is_empty() and not all_stored(tab).contains("ledges")
 
-  other = open_shelves(outings.first_bytes(500), trials)
+  other = open_logbook(outings.first_bytes(500), trials)
   expect notices(other) == ["The outings in the logbook couldn't be read."]
   expect verdicts_listed(other).size == 2
 }

@@ -1,14 +1,15 @@
 // One trial, played from several tabs and through interruptions.
-import json { Json }
+import json
 import random
-import test_tabs { BrowserTab, css, open_tab, wait }
+import test_tabs { css, open_tab, wait }
 import ./climb { Climb }
-import ./logbook { TrialEntry }
 import ./helpers/interruptions { Interruption, interrupt, unheard }
 import ./helpers/player { answer, erase_in, go_to_route, press_on, watch }
-import ./helpers/reader { heading, stage, trials_listed, verdict }
+import ./helpers/reader { eyebrow, heading, headline_shown, trials_listed }
 import ./helpers/samples { route_over, times, trial_on }
-import ./helpers/saves { all_stored, outing_before_trials, routes_underway }
+import ./helpers/saves {
+  all_stored, climbs_in, logged_pairs, outing_before_trials, routes_underway, stored_as,
+}
 import ./helpers/trial_player { climb_route, end_trial, open_card, play_pairs, start_trial }
 
 with test_tabs
@@ -27,15 +28,15 @@ test "a reload starts the pair over, a closed tab loses nothing, and ending earl
   expect heading(first) == "The pair starts over"
   wait(1s)
   first.click("Watch a new route")
-  expect stage(first) == "Pair 7 · 6 ledges · Route 1 of 2"
+  expect eyebrow(first) == "Pair 7 · 6 ledges · Route 1 of 2"
   expect not seen.has(climb_route(first, (0, 1)).ledges)
   first.close()
 
   second = open_tab("/")
   second.click("Carry on")
-  expect stage(second) == "Pair 7 · 6 ledges · Route 2 of 2" and not seen.has(watch(second))
+  expect eyebrow(second) == "Pair 7 · 6 ledges · Route 2 of 2" and not seen.has(watch(second))
   end_trial(second)
-  expect verdict(second) == "No verdict" and second.count(css(".round")) == 6
+  expect headline_shown(second) == "No verdict" and second.count(css(".round")) == 6
   expect trials_listed(second) == ["No verdict"]
 }
 
@@ -54,10 +55,10 @@ test "an interruption costs the pair just when it would give her a second look" 
     expect heading(tab) == "The pair starts over" and tab.has_text(css(".guide"), how.why)
     wait(1s)
     press_on(tab)
-    expect stage(tab) == "Pair 1 · 6 ledges · Route 1 of 2"
+    expect eyebrow(tab) == "Pair 1 · 6 ledges · Route 1 of 2"
     expect not routes_underway(tab).any(route => routes.has(route))
   } else {
-    expect stage(tab) == "Pair 1 · 6 ledges · Route 2 of 2" and routes_underway(tab) == routes
+    expect eyebrow(tab) == "Pair 1 · 6 ledges · Route 2 of 2" and routes_underway(tab) == routes
   }
 }
 
@@ -75,7 +76,7 @@ test "another tab's card and logbook start nothing, and lead back to the trial" 
   ]
 
   other.click("Carry on with your trial")
-  expect stage(other) == "Pair 2 · 6 ledges · Route 1 of 2"
+  expect eyebrow(other) == "Pair 2 · 6 ledges · Route 1 of 2"
 }
 
 test "a tab that hadn't heard of a trial can't start another, or an outing" {
@@ -95,7 +96,8 @@ test "a tab that hadn't heard of a trial can't start another, or an outing" {
     tab.click("Carry on with your trial")
   }
 
-  expect stage(tab) == "Pair 2 · 6 ledges · Route 1 of 2" and tab.stored(:local, "outing") == saved
+  expect eyebrow(tab) == "Pair 2 · 6 ledges · Route 1 of 2"
+    and tab.stored(:local, "outing") == saved
 }
 
 test "an outing from before there were trials keeps one from starting, and carries on" {
@@ -107,7 +109,7 @@ test "an outing from before there were trials keeps one from starting, and carri
 
   wait(1s)
   tab.click("Carry on with your outing")
-  expect stage(tab) == "Going up · 5 ledges · Route 2 of 3" and watch(tab) == [1, 9, 0, 4, 13]
+  expect eyebrow(tab) == "Going up · 5 ledges · Route 2 of 3" and watch(tab) == [1, 9, 0, 4, 13]
 }
 
 test "an answer isn't scored after another tab has moved the trial on or ended it" {
@@ -133,7 +135,7 @@ test "an answer isn't scored after another tab has moved the trial on or ended i
   expect heading(tab) == told and tab.stored(:local, "outing") == saved
 
   tab.click(if climbs { "Carry on" } else { "Start climbing" })
-  expect stage(tab) == due
+  expect eyebrow(tab) == due
 }
 
 test "a review keeps its counts while another tab goes on, and a late yes undoes no verdict" {
@@ -151,15 +153,6 @@ test "a review keeps its counts while another tab goes on, and a late yes undoes
   expect trials_listed(first) == ["No case against crossings"]
 }
 
-data SavedTrials { entries: List<TrialEntry> }
-SavedTrials is Json
-
-fn logged_climbs(tab: BrowserTab) -> List<Climb> {
-  saved = json.decode<SavedTrials>(tab.stored(:local, "logbook.trials") else `{"entries":[]}`)
-  pairs = saved.entries.flat_map(entry => entry.trial.pairs)
-  pairs.flat_map(pair => pair.order.filter_map(kind => pair.climb(kind)))
-}
-
 test "however she moves among tabs, each finished pair is logged once, as she played it" {
   set_time_limit(5m)
   var rng = random.new(each(0..2))
@@ -173,7 +166,7 @@ test "however she moves among tabs, each finished pair is logged once, as she pl
     at = rng.below(2)
     tab = copy tabs[at]
     go_to_route(tab)
-    expect stage(tab) == "Pair {finished.size / 2 + 1} · 5 ledges · Route {pair.size + 1} of 2"
+    expect eyebrow(tab) == "Pair {finished.size / 2 + 1} · 5 ledges · Route {pair.size + 1} of 2"
     route = route_over(watch(tab))
     match rng.below(8) {
       0 => tab.reload()
@@ -193,7 +186,7 @@ test "however she moves among tabs, each finished pair is logged once, as she pl
   }
 
   end_trial(tabs[0])
-  expect not finished.is_empty() and logged_climbs(tabs[1]) == finished
+  expect not finished.is_empty() and climbs_in(logged_pairs(tabs[1])) == finished
 }
 
 test "with storage full she can play a trial, and a reload goes back to what was saved" {
@@ -209,16 +202,14 @@ test "with storage full she can play a trial, and a reload goes back to what was
   tab.set_storage_full(false)
   tab.reload()
   end_trial(tab)
-  expect trials_listed(tab) == ["No verdict"] and logged_climbs(tab).size == 2
+  expect trials_listed(tab) == ["No verdict"] and climbs_in(logged_pairs(tab)).size == 2
 }
 
 test "a trial that the logbook had no room for is logged later, once, unless she erases it" {
   entry = json.encode(trial_on(2, :leaps, [(0, 1)]))
   tab = open_tab("/")
   tab.store(:local, "outing", "\{\"unlogged_trials\":[{entry}]}")
-  if each(false, true) {
-    tab.store(:local, "logbook.trials", "\{\"entries\":[{entry}]}")
-  }
+  if each(false, true) { tab.store(:local, "logbook.trials", stored_as([entry])) }
 
   tab.set_storage_full(true)
   tab.reload()

@@ -6,7 +6,7 @@ import ../geometry { Point }
 import ../ledges { name_of }
 import ../outing { Outing }
 import ../route { Route }
-import ./reader { heading, is_standing_at, ledge_under, pace_shown, stage }
+import ./reader { eyebrow, heading, is_standing_at, ledge_under, pace_shown }
 
 // Waits for her turn, and gives the ledges that the ibex stood on.
 pub fn watch(tab: BrowserTab) -> List<Ledge> {
@@ -120,7 +120,7 @@ pub fn play_outing(tab: BrowserTab, limit: fn(Route, Bool) -> Int) {
     press_on(tab)
     if not tab.is_visible("Watch the ibex") { continue }
     route = Route.of(watch(tab)) else panic("the ibex didn't take a route")
-    is_down = stage(tab).starts_with("Going down")
+    is_down = eyebrow(tab).starts_with("Going down")
     wanted = if is_down { route.ledges.reversed() } else { route.ledges }
     answer(tab, wanted[if route.size() > limit(route, is_down) { 1 } else { 0 }..])
   }

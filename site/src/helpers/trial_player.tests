@@ -3,11 +3,11 @@ import test_tabs { BrowserTab, css }
 import ../route { Route }
 import ./player { answer, watch }
 import ./samples { Slips, entry_with, route_over }
-import ./saves { open_logbook }
+import ./saves { open_logbook, stored_list }
 
 // Opens the card of an outing with this tidy span going up.
 pub fn open_card(span: Int) -> BrowserTab {
-  tab = open_logbook([entry_with(1, span, span, span)])
+  tab = open_logbook(stored_list([entry_with(1, span, span, span)]))
   tab.click(css("tbody button"))
   tab
 }
