@@ -97,6 +97,24 @@ test "a pinch or a swipe taps nothing, and the next tap counts" {
   expect heading(tab) == "Your turn 1 tapped"
 }
 
+test "a lone finger that was down before her turn taps, and so does one that slides a little" {
+  tab = open_phone()
+  press_on(tab)
+  wait(5399ms)
+  expect heading(tab) == "Watch the ibex"
+  put_down(tab, 1, 1)
+  wait(1ms)
+  tab.finger_up()
+  expect heading(tab) == "Your turn 1 tapped"
+
+  for (ledge, pixels) in [(Ledge(6), 12.0), (Ledge(9), 20.0)] {
+    put_down(tab, 1, ledge)
+    slide(tab, 1, ledge, pixels, 0.0)
+    tab.finger_up()
+    expect heading(tab) == "Your turn 2 tapped"
+  }
+}
+
 // A finger that's down. It's still a tap if it's on a ledge, and nothing has slid since it landed.
 data Held { finger: Int, ledge: Ledge, is_tap: Bool }
 

@@ -7,9 +7,11 @@ import ./helpers/interruptions { unheard }
 import ./helpers/player {
   answer, choose_pace, climb_cleanly, end_outing, erase_in, go_to_route, watch,
 }
-import ./helpers/reader { eyebrow, heading, outings_listed, pace_shown, verdicts_listed }
+import ./helpers/reader {
+  eyebrow, heading, outings_listed, pace_shown, trials_listed, verdicts_listed,
+}
 import ./helpers/samples { entry_with }
-import ./helpers/trial_player { end_trial, play_pairs, start_trial }
+import ./helpers/trial_player { end_trial, open_card, play_pairs, start_trial }
 
 with test_tabs
 
@@ -80,6 +82,26 @@ test "an outing whose end wasn't saved is listed once, after another tab has end
     tab.reload()
     expect outings_listed(tab) == 2
   }
+}
+
+test "a trial that she began and ended without a save is logged once another tab has played" {
+  set_time_limit(2m)
+  first = open_card(6)
+  while_full(first, () => {
+    first.click("Put crossings on trial")
+    _ = play_pairs(first, [(0, 1)])
+    expect first.is_visible("Your latest climbs couldn't be saved.")
+    expect first.is_visible("Tangled has gone worse 1 time and better 0.")
+    end_trial(first)
+  })
+
+  second = open_tab("/")
+  climb_cleanly(second, 1)
+  second.reload()
+  expect trials_listed(first) == ["No verdict"] and trials_listed(second) == ["No verdict"]
+
+  second.click("Carry on with your outing")
+  expect eyebrow(second) == "Going up · 4 ledges · Route 2 of 3"
 }
 
 // An outing or a trial, going only by what she has seen and done.

@@ -150,3 +150,15 @@ test "practice in the middle of an outing leaves its answers alone" {
 
   expect saved is not none and tab.stored(:local, "outing") == saved
 }
+
+test "after a whole round she's told what ending would cost, and can keep climbing" {
+  set_time_limit(2m)
+  tab = open_tab("/")
+  climb_cleanly(tab, 3)
+  tab.click("End outing")
+  expect tab.is_visible("Your route card will cover the rounds that you've finished.")
+  tab.click("Keep climbing")
+  press_on(tab)
+
+  expect eyebrow(tab) == "Going up · 5 ledges · Route 1 of 3"
+}

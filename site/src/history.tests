@@ -21,6 +21,19 @@ test "the newest outing is listed first, and opens its own card" {
   expect tab.texts(css(".spans dd")) == ["7", "5", "6", "6", "4"]
 }
 
+test "a page lists 25 outings, and a row of the next opens its own card" {
+  set_time_limit(2m)
+  later = List.filled_by(29, at => entry_with(at + 2, 4, 4, 4))
+  tab = open_logbook(stored_list([entry_with(1, 7, 5, 5)].list() + later))
+  expect tab.count(css("tbody button")) == 25
+  tab.click("Next page")
+  expect tab.count(css("tbody button")) == 5
+
+  tab.click(css("tbody tr:last-child button"))
+  expect tab.texts(css(".paper > .eyebrow")) == ["Route card · Jan 1, 1970"]
+  expect tab.texts(css(".spans dd")) == ["7", "5", "5", "6", "4"]
+}
+
 test "a weakness that one outing can't show comes out over several" {
   one = open_logbook(stored_list([entry_with(1, 6, 6, 5)]))
   expect headline_shown(one) == "Length makes you fall"
@@ -143,4 +156,11 @@ test "the longer routes go by the lower of two outings, and not by a flawless on
   ten = open_logbook(stored_list(outings_with([(6, 5)].repeat(9) + [(10, 10)])))
   expect length_finding(ten)
     == ["Length makes you fall", "Weak sign", "Up to 5 0 of 40", "Over 5 18 of 37"]
+}
+
+test "the longer routes go by the middle of three outings" {
+  tab = open_logbook(stored_list(outings_with([(5, 4), (7, 6), (9, 8)])))
+
+  expect length_finding(tab)
+    == ["Length makes you fall", "Weak sign", "Up to 6 2 of 17", "Over 6 4 of 10"]
 }

@@ -2,7 +2,7 @@
 import json
 import test_tabs { BrowserTab, css }
 import ./route { Route }
-import ./helpers/player { erase_in, tap_all, watch }
+import ./helpers/player { erase_in, press_on, tap_all, watch }
 import ./helpers/reader {
   eyebrow, heading, headline_shown, notices, rulings, score, verdicts_listed,
 }
@@ -87,6 +87,20 @@ test "ending a trial asks first, and before a whole pair leaves no card" {
   expect tab.is_visible("Start climbing") and not tab.is_visible("End trial")
   tab.click("Logbook")
   expect tab.count(css("#trials")) == 0 and tab.stored(:local, "logbook.trials") is none
+}
+
+test "after a whole pair she's told what ending would cost, and can keep climbing" {
+  set_time_limit(2m)
+  tab = start_trial(6)
+  _ = play_pairs(tab, [(0, 1)])
+  tab.click("End trial")
+  expect tab.is_visible(
+    "There will be no verdict. Your card will cover the pairs that you've finished."
+  )
+  tab.click("Keep climbing")
+  press_on(tab)
+
+  expect eyebrow(tab) == "Pair 2 · 6 ledges · Route 1 of 2"
 }
 
 test "on a small phone, a trial's guide covers no ledge" {

@@ -68,6 +68,20 @@ test "each verdict has its own words, and only no case has the warning, copied o
   expect copied.contains("weakness") == words.starts_with("No case")
 }
 
+test "a copy of a conviction has the verdict, the counts and the pace" {
+  tab = open_trials([trial_on(2, :leaps, times(7, (0, 1)))])
+  tab.click(css("#trials tbody button"))
+  tab.click("Copy as text")
+
+  expect tab.is_visible("Your card is ready to paste.")
+  expect tab.copied() == """
+    Follow the Ibex, a trial of long leaps: Long leaps do make you fall.
+    Leaping against tidy: worse 7, better 0, level 0
+    Mistakes: tidy 0, leaping 7
+    Steady pace
+    """
+}
+
 test "a card of twenty pairs, and the logbook, fit a phone" {
   pairs = times(3, (1, 0)) + times(7, (1, 1)) + times(10, (0, 1))
   tab = open_trials([trial_on(2, :crossings, pairs)])
@@ -100,6 +114,20 @@ test "trials are listed newest first, and each suspect has its latest verdict be
 
   tab.click(css("#trials tbody tr:nth-child(3) button"))
   expect tab.texts(css(".paper > .eyebrow")) == ["Trial of long leaps · Jan 3, 1970"]
+}
+
+test "trials sort by their verdicts, and each row still opens its own" {
+  tab = open_trials([
+    trial_on(2, :leaps, times(4, (1, 0))),
+    trial_on(3, :crossings, times(7, (0, 1))),
+    trial_on(4, :crossings, times(1, (0, 1))),
+  ])
+  tab.click(css("th button", text: "Verdict"))
+  expect tab.texts(css("#trials tbody button")).map(it => it.first_bytes(5))
+    == ["Jan 3", "Jan 2", "Jan 4"]
+
+  tab.click(css("#trials tbody tr:nth-child(2) button"))
+  expect tab.texts(css(".paper > .eyebrow")) == ["Trial of long leaps · Jan 2, 1970"]
 }
 
 test "a logbook with trials and no outing lists them, says nothing of outings, and can be erased" {
