@@ -17,6 +17,7 @@ import ./sharing { shared_progress }
 import ./sound
 import ./trial { Trial }
 import ./trio { Kind }
+import ./venture { Venture, VentureKind }
 
 // This is long enough to see her top out or fall.
 const time_to_finish = 1100ms
@@ -25,12 +26,6 @@ const time_to_finish = 1100ms
 pub type Cause = hiding | dialog | leaving
 
 pub type Phase = watching | interrupted | starting_over(Cause) | climbing | finishing | reviewing
-
-// What she may have underway, and what that's a series of.
-pub table Venture | part: Str {
-  outing          | "round"
-  trial           | "pair"
-}
 
 // A practice climb has no kind, and isn't scored.
 pub data Attempt {
@@ -45,7 +40,7 @@ pub data Attempt {
   trial_so_far: Trial? = none,
 }
 
-pub fn Attempt.venture(self) -> Venture {
+pub fn Attempt.venture(self) -> VentureKind {
   if @pair_number is none { :outing } else { :trial }
 }
 
@@ -53,7 +48,7 @@ pub type Screen =
   | welcome
   | turnaround
   | attempt(Attempt)
-  | overtaken(Venture, Direction)
+  | overtaken(VentureKind, Direction)
   | card(Finished)
   | logbook
 
@@ -64,15 +59,8 @@ live stored =
 
 pub live has_unsaved_rounds = @stored.has_unsaved_rounds
 pub live underway: Round? = @stored.value.underway()
-pub live trial: Trial? = @stored.value.trial
-
-pub live venture: Venture? = if @trial is not none {
-  :trial
-} else if @underway is not none {
-  :outing
-} else {
-  none
-}
+pub live trial: Trial? = if @stored.value.venture is some(:trial(current)) { current } else { none }
+pub live venture_kind: VentureKind? = @stored.value.venture?.kind()
 
 pub var screen = first_screen()
 
@@ -139,24 +127,21 @@ fn log_finished() {
   // Until its end is saved, another tab could end it too.
   if not @stored.is_saved { return }
 
-  for entry in copy @stored.value.unlogged {
-    if logbook.outing_shelf.add(entry) { @stored.change(it => it.forget([entry], [])) }
-  }
-
-  for entry in copy @stored.value.unlogged_trials {
-    if logbook.trial_shelf.add(entry) { @stored.change(it => it.forget([], [entry])) }
+  // Outings go first, in case there's room for only some.
+  for entry in @stored.value.unlogged.sorted_by(it => it.kind() == :trial) {
+    if logbook.add(entry) { @stored.change(it => it.forget([entry])) }
   }
 }
 
 task log_leftovers { log_finished() }
 
 // The logbook also lists whatever is waiting for room in it.
-pub live outings = logbook.outing_shelf.entries_with(@stored.value.unlogged)
-pub live trials = logbook.trial_shelf.entries_with(@stored.value.unlogged_trials)
+pub live outings = logbook.outing_shelf.entries_with(logbook.outings_among(@stored.value.unlogged))
+pub live trials = logbook.trial_shelf.entries_with(logbook.trials_among(@stored.value.unlogged))
 
 pub fn erase_logbook() {
   logbook.erase()
-  @stored.change(it => it.forget(copy it.unlogged, copy it.unlogged_trials))
+  @stored.change(it => it.forget(copy it.unlogged))
 }
 
 fn notice_other_tab() {
@@ -183,7 +168,7 @@ fn give_way() {
   if @attempt is some(current) { give_way_in(current.venture()) }
 }
 
-fn give_way_in(overtaken: Venture) { @screen = :overtaken(overtaken, @direction) }
+fn give_way_in(overtaken: VentureKind) { @screen = :overtaken(overtaken, @direction) }
 
 pub fn practice() {
   var rng = new_rng()
@@ -244,11 +229,12 @@ pub action ask_to_stop() {
   skip if running
 
   interrupt(:dialog)
-  ending = copy @venture else return
-  (outing_number, overruled_before) = (copy @stored.value.outing_number, copy @times_overruled)
+  current = copy @stored.value.venture else return
+  ending = current.kind()
+  (venture_number, overruled_before) = (copy @stored.value.venture_number, copy @times_overruled)
   if not await dialog.confirm(
     "End this {ending.name}?",
-    detail: cost_of_ending(@stored.value),
+    detail: cost_of_ending(current),
     accept: "End it",
     decline: "Keep climbing",
   ) {
@@ -259,7 +245,7 @@ pub action ask_to_stop() {
   if @times_overruled > overruled_before { return give_way_in(ending) }
 
   now = Clock.now()
-  ended = @stored.change(it => it.end(outing_number, now)) catch Overtaken(_) {
+  ended = @stored.change(it => it.end(venture_number, now)) catch Overtaken(_) {
     return give_way_in(ending)
   }
 
@@ -267,12 +253,13 @@ pub action ask_to_stop() {
   if ended is some(entry) { open_card(entry) } else { set_out() }
 }
 
-fn cost_of_ending(progress: Progress) -> Text {
-  match (progress.trial?.pairs.size, progress.outing?.rounds.size) {
-    (some(0), _) => "You haven't finished a pair, so there will be no card."
-    (some(_), _) => "There will be no verdict. Your card will cover the pairs that you've finished."
-    (_, some(0)) => "You haven't finished a round, so there will be no route card."
-    else => "Your route card will cover the rounds that you've finished."
+fn cost_of_ending(current: Venture) -> Text {
+  match (current.kind(), current.rounds().is_empty()) {
+    (:outing, true) => "You haven't finished a round, so there will be no route card."
+    (:outing, false) => "Your route card will cover the rounds that you've finished."
+    (:trial, true) => "You haven't finished a pair, so there will be no card."
+    (:trial, false) =>
+      "There will be no verdict. Your card will cover the pairs that you've finished."
   }
 }
 

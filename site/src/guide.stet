@@ -1,8 +1,9 @@
 // The panel beside the cliff, which says what to do next.
 import icons { Icon }
 import ./climb { Climb, most_taps }
-import ./game { Attempt, Cause, Venture }
+import ./game { Attempt, Cause }
 import ./review { Review }
+import ./venture { VentureKind }
 
 pub view Guide() {
   <section class="guide" class.mid-route={game.has_route_in_hand} aria-label="Guide" tabindex="-1">
@@ -49,8 +50,10 @@ view Turnaround() {
   </footer>
 }
 
-view Overtaken(venture: Venture) {
-  <h2>"Your {venture.name} has {if game.venture == venture { "moved on" } else { "ended" }}"</h2>
+view Overtaken(venture: VentureKind) {
+  <h2>
+    "Your {venture.name} has {if game.venture_kind == venture { "moved on" } else { "ended" }}"
+  </h2>
   <p>"That happened in another tab, so an answer here isn't scored."</p>
   <footer>
     <button autofocus class="primary" on.click={game.carry_on()}>
@@ -100,7 +103,7 @@ table reason(cause: Cause) -> Str {
   :leaving => "You left a route unanswered, by a reload or for another tab."
 }
 
-view StartingOver(venture: Venture, cause: Cause) {
+view StartingOver(venture: VentureKind, cause: Cause) {
   <h2>"The {venture.part} starts over"</h2>
   <p role="alert">"{reason(cause)} Each route gets one look, so you'll have new ones."</p>
   <footer>

@@ -15,7 +15,7 @@ pub view Header() {
 
   <header>
     <h1>"Follow the Ibex"</h1>
-    if game.venture is some(venture) {
+    if game.venture_kind is some(venture) {
       <button class="ghost" aria-label="End {venture.name}" on.click={game.ask_to_stop()}>
         <Icon name={icons.flag}/><span class="wide-only">"End {venture.name}"</span>
       </button>
@@ -52,7 +52,9 @@ view PaceButton() {
       <small>"Pace "</small>{pacing.chosen.label}
     </button>
     <div aria-live="polite">
-      if game.held_pace is some(held) and held != pacing.chosen and game.venture is some(venture) {
+      if game.held_pace is some(held)
+          and held != pacing.chosen
+          and game.venture_kind is some(venture) {
         <p class="pace-note">"This {venture.part} stays {held.label}"</p>
       }
     </div>

@@ -3,9 +3,11 @@
 import json { Json, RawJson }
 import storage
 import ./outing { Outing }
+import ./round { Round }
 import ./shape { Shape }
 import ./shelf { Logged, Shelf, from_text, is_sorted_out, keys_from, shelf, sort_out, to_text }
 import ./trial { Trial }
+import ./venture { Venture, VentureKind }
 
 pub data Entry { ended: Moment, outing: Outing }
 pub Entry is Json
@@ -21,7 +23,43 @@ pub TrialEntry is Logged {
   fn has_rounds(self) -> Bool { not @trial.pairs.is_empty() }
 }
 
+// A venture that's over, as an entry for one list or the other.
 pub type Finished = outing(Entry) | trial(TrialEntry)
+
+pub fn Finished.new(take over: Venture, ended: Moment) -> Finished {
+  match take over {
+    :outing(outing) => :outing(Entry { ended, outing })
+    :trial(trial) => :trial(TrialEntry { ended, trial })
+  }
+}
+
+pub fn Finished.kind(self) -> VentureKind {
+  match self {
+    :outing(_) => :outing
+    :trial(_) => :trial
+  }
+}
+
+pub fn Finished.rounds(self) -> List<Round> {
+  match self {
+    :outing(entry) => entry.outing.rounds
+    :trial(entry) => entry.trial.pairs
+  }
+}
+
+pub fn outings_among(finished: [Finished]) -> List<Entry> {
+  claim every entry: Entry { result.has(entry) == finished.has(:outing(entry)) }
+  claim result.size == finished.count(it => it is :outing(_))
+
+  finished.filter_map(it => if it is :outing(entry) { entry } else { none })
+}
+
+pub fn trials_among(finished: [Finished]) -> List<TrialEntry> {
+  claim every entry: TrialEntry { result.has(entry) == finished.has(:trial(entry)) }
+  claim result.size == finished.count(it => it is :trial(_))
+
+  finished.filter_map(it => if it is :trial(entry) { entry } else { none })
+}
 
 // The last trial of this suspect that she didn't end early.
 pub fn latest_verdict(trials: [TrialEntry], suspect: Shape) -> TrialEntry? {
@@ -56,6 +94,14 @@ pub live outing_shelf = shelf(logbook_key, @saved_outings)
 pub live trial_shelf = shelf(trials_key, @saved_trials)
 
 pub live has_anything = @outing_shelf.has_anything or @trial_shelf.has_anything
+
+// Returns whether it's safely stored. Adding it again changes nothing.
+pub fn add(finished: Finished) -> Bool {
+  match finished {
+    :outing(entry) => @outing_shelf.add(entry)
+    :trial(entry) => @trial_shelf.add(entry)
+  }
+}
 
 pub fn erase() {
   for key in keys_from(logbook_key) { _ = Storage.set(:local, key, none) }

@@ -7,7 +7,7 @@ import ./trial { first_length, most_pairs }
 pub view TrialOffer(outing: Outing) {
   <section class="offer">
     <h3>"Put a suspect on trial"</h3>
-    if game.venture is some(venture) {
+    if game.venture_kind is some(venture) {
       <p role="status">"Your {venture.name} is unfinished, so nothing else can start yet."</p>
       <div class="row">
         <button on.click={game.carry_on()}>"Carry on with your {venture.name}"</button>

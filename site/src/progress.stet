@@ -9,6 +9,7 @@ import ./pace { Pace }
 import ./round { Round, Stage, has_gained }
 import ./shape { Shape }
 import ./trial { Trial, first_length }
+import ./venture { Venture }
 
 // Another tab has started an outing or a trial, moved it on, or ended it.
 pub data Overtaken {}
@@ -17,70 +18,77 @@ pub data Overtaken {}
 pub data Bookmark { round: Round, showing: Int? }
 
 pub type Progress {
-  pub readonly outing: Outing? = none,
-  pub readonly trial: Trial? = none,
+  pub readonly venture: Venture? = none,
 
-  // This tells an outing or a trial from the next, which another tab may have begun.
-  pub readonly outing_number: Int = 0,
+  // This tells one venture from the next, which another tab may have begun.
+  pub readonly venture_number: Int = 0,
 
   // How many routes have been shown, and whether the last of them is still to be answered.
   showings: Int = 0,
   owes_answer: Bool = false,
 
-  // An outing or a trial that's over waits here until the logbook has saved it.
-  pub readonly unlogged: List<Entry> = [],
-  pub readonly unlogged_trials: List<TrialEntry> = [],
+  // A venture that's over waits here until the logbook has saved it.
+  pub readonly unlogged: List<Finished> = [],
 }
-  claim if @outing is some(current) { not current.is_over() }
-  claim if @trial is some(current) { not current.is_over() and @outing is none }
-
-pub Progress is Json
+  claim if @venture is some(current) { not current.is_over() }
 
 pub fn Progress.new() -> Progress { Progress {} }
 
 // The round or the pair that she's on.
-pub fn Progress.underway(self) -> Round? {
-  if @trial is some(current) { current.underway } else { @outing?.underway }
-}
+pub fn Progress.underway(self) -> Round? { @venture?.underway() }
 
 pub fn Progress.bookmark(self) -> Bookmark? {
   Bookmark { round: try @underway(), showing: if @owes_answer { @showings } else { none } }
 }
 
-// The rounds that the logbook has yet to be given.
+// The rounds and pairs that the logbook has yet to be given. These three functions are for the
+// claims, so they use none of the code's own ways of finding rounds.
 spec fn Progress.finished_rounds(self) -> List<Round> {
-  @unlogged.flat_map(entry => entry.outing.rounds) + (@outing?.rounds else [])
+  @unlogged.flat_map(entry => rounds_in(entry)) + rounds_so_far(@venture)
 }
 
-// And the pairs.
-spec fn Progress.finished_pairs(self) -> List<Round> {
-  @unlogged_trials.flat_map(entry => entry.trial.pairs) + (@trial?.pairs else [])
+spec fn rounds_in(finished: Finished) -> List<Round> {
+  match finished {
+    :outing(entry) => entry.outing.rounds
+    :trial(entry) => entry.trial.pairs
+  }
 }
 
+spec fn rounds_so_far(current: Venture?) -> List<Round> {
+  match current {
+    some(:outing(outing)) => outing.rounds
+    some(:trial(trial)) => trial.pairs
+    none => []
+  }
+}
+
+// Only an outing remembers a fall in a round that isn't scored.
+spec fn Progress.has_fallen(self) -> Bool { @venture is some(:outing(it)) and it.has_fallen() }
+
+// Only a trial can go on after it's settled, which it never may.
 spec fn Progress.is_in_order(self) -> Bool {
-  if @trial is some(current) { current.is_in_order() } else { true }
+  if @venture is some(:trial(trial)) { trial.is_in_order() } else { true }
 }
 
 // Begins a trial that follows up this outing, unless something is unfinished.
 pub fn Progress.start_trial(edit self, suspect: Shape, followed: Outing, seed: Int) {
-  claim succeeds == (old @outing is none and old @trial is none)
+  claim succeeds == (old @venture is none)
   claim if fails {
     identical(self, old self)
   } else {
     @bookmark() is some(first)
       and first.showing is none
       and first.round.stage() == Stage { direction: :up, length: first_length(followed), suspect }
-      and @outing_number > old @outing_number
+      and @venture_number > old @venture_number
       and @is_in_order()
   }
 
-  claim @finished_rounds() == old @finished_rounds() and @finished_pairs() == old @finished_pairs()
-  claim @showings == old @showings
+  claim @finished_rounds() == old @finished_rounds() and @showings == old @showings
 
-  if @underway() is not none { fail Overtaken {} }
+  if @venture is not none { fail Overtaken {} }
   var rng = random.new(seed)
-  @trial = Trial(suspect, followed, edit rng)
-  @outing_number += 1
+  @venture = :trial(Trial(suspect, followed, edit rng))
+  @venture_number += 1
   @owes_answer = false
 }
 
@@ -89,7 +97,7 @@ pub fn Progress.start_trial(edit self, suspect: Shape, followed: Outing, seed: I
 pub fn Progress.carry_on(edit self, seed: Int) -> Bool {
   claim @bookmark() is some(next) and next.showing is none
   claim @finished_rounds() == old @finished_rounds() and @showings == old @showings
-  claim @finished_pairs() == old @finished_pairs() and @is_in_order() == old @is_in_order()
+  claim @is_in_order() == old @is_in_order()
   claim result == (old @bookmark()?.showing is not none)
   claim if old @bookmark() is some(earlier) {
     if result {
@@ -97,7 +105,7 @@ pub fn Progress.carry_on(edit self, seed: Int) -> Bool {
         and next.round.stage() == earlier.round.stage()
         and next.round.answers.is_empty()
         and next.round.routes.is_apart_from(earlier.round.routes)
-        and @outing?.has_fallen() == old @outing?.has_fallen()
+        and @has_fallen() == old @has_fallen()
     } else {
       identical(self, old self)
     }
@@ -105,13 +113,11 @@ pub fn Progress.carry_on(edit self, seed: Int) -> Bool {
 
   var rng = random.new(seed)
   starts_over = @bookmark()?.showing is not none
-  if edit @trial is some(trial) {
-    if starts_over { trial.start_over(edit rng) }
-  } else if edit @outing is some(outing) {
-    if starts_over { outing.start_over(edit rng) }
+  if edit @venture is some(current) {
+    if starts_over { current.start_over(edit rng) }
   } else {
-    @outing = Outing(edit rng)
-    @outing_number += 1
+    @venture = :outing(Outing(edit rng))
+    @venture_number += 1
   }
 
   @owes_answer = false
@@ -136,19 +142,17 @@ pub fn Progress.show(edit self, bookmark: Bookmark, chosen: Pace) -> Bookmark {
   }
 
   // Nor does it touch anything that she has finished.
-  claim @outing?.rounds == old @outing?.rounds and @unlogged == old @unlogged
-  claim @trial?.pairs == old @trial?.pairs and @unlogged_trials == old @unlogged_trials
-  claim @outing?.has_fallen() == old @outing?.has_fallen() and @is_in_order() == old @is_in_order()
+  claim rounds_so_far(@venture) == rounds_so_far(old @venture) and @unlogged == old @unlogged
+  claim @has_fallen() == old @has_fallen() and @is_in_order() == old @is_in_order()
 
   if @bookmark() != bookmark or @owes_answer { fail Overtaken {} }
-  if edit @trial is some(trial) { trial.offer_pace(chosen) }
-  if edit @outing is some(outing) { outing.offer_pace(chosen) }
+  if edit @venture is some(current) { current.offer_pace(chosen) }
   @showings += 1
   @owes_answer = true
   Bookmark { round: bookmark.round.paced(chosen), showing: @showings }
 }
 
-// Scores her answer to the bookmark's route, and gives the outing or trial if that has ended it.
+// Scores her answer to the bookmark's route, and gives the venture's entry if that has ended it.
 pub fn Progress.answer(
   edit self,
   bookmark: Bookmark,
@@ -161,161 +165,168 @@ pub fn Progress.answer(
   claim @showings == old @showings
 
   // The answer goes against the bookmark's route, and no finished round is lost or repeated.
-  claim if succeeds and old @trial is none {
+  claim if succeeds {
     if bookmark.round.answers.size + 1 == bookmark.round.order.size {
       @finished_rounds().last() is some(last)
         and has_gained(last, bookmark.round, taps)
         and @finished_rounds() == old @finished_rounds() + [last]
     } else {
       @finished_rounds() == old @finished_rounds()
-        and @outing?.underway is some(later)
+        and @underway() is some(later)
         and has_gained(later, bookmark.round, taps)
     }
   }
 
-  // Nor is a finished pair.
-  claim if succeeds and old @trial is not none {
-    if bookmark.round.answers.size + 1 == bookmark.round.order.size {
-      @finished_pairs().last() is some(last)
-        and has_gained(last, bookmark.round, taps)
-        and @finished_pairs() == old @finished_pairs() + [last]
+  // The venture goes on, or else waits for the logbook. Either way it's of the same kind, so an
+  // answer in a trial never counts toward an outing, or the other way around.
+  claim if succeeds {
+    if result is some(entry) {
+      @venture is none
+        and @unlogged == old @unlogged + [entry]
+        and entry.kind() == old @venture?.kind()
     } else {
-      @finished_pairs() == old @finished_pairs()
-        and @trial?.underway is some(later)
-        and has_gained(later, bookmark.round, taps)
+      @unlogged == old @unlogged and @venture?.kind() == old @venture?.kind()
     }
   }
 
-  // A trial goes on until it's settled, and then waits for the logbook with its verdict.
-  claim if succeeds and old @trial is not none and old @is_in_order() {
-    if result is some(:trial(entry)) {
-      @trial is none
-        and entry.trial.is_in_order()
-        and entry.trial.verdict() != :no_verdict
-        and @unlogged_trials == old @unlogged_trials + [entry]
-    } else {
-      @trial is not none and @is_in_order()
-    }
-  }
-
-  // An answer in a trial never counts toward an outing, or the other way around.
-  claim if old @trial is none {
-    @finished_pairs() == old @finished_pairs()
-  } else {
-    @outing is none and @unlogged == old @unlogged
+  // A trial goes on until it's settled, and then has its verdict.
+  claim if succeeds and old @is_in_order() {
+    @is_in_order()
+      and if result is some(:trial(entry)) {
+        entry.trial.is_in_order() and entry.trial.verdict() != :no_verdict
+      }
   }
 
   if @bookmark() != bookmark or not @owes_answer { fail Overtaken {} }
   var rng = random.new(seed)
-  if @trial is some(current) {
-    var trial = current
-    trial.record(taps, edit rng)
-    return @keep_trial(trial, now)
-  }
-
-  var outing = @outing else fail Overtaken {}
-  outing.record(taps, edit rng)
-  @keep(outing, now)
+  var current = @venture else fail Overtaken {}
+  current.record(taps, edit rng)
+  @keep(current, now)
 }
 
-// Ends the outing or trial early, and gives its entry if it earned one.
-pub fn Progress.end(edit self, outing_number: Int, now: Moment) -> Finished? {
-  claim succeeds == (old @underway() is not none and old @outing_number == outing_number)
-  claim if fails { identical(self, old self) } else { @outing is none and @trial is none }
-  claim @finished_rounds() == old @finished_rounds() and @finished_pairs() == old @finished_pairs()
+// Ends the venture early, and gives its entry if it earned one.
+pub fn Progress.end(edit self, venture_number: Int, now: Moment) -> Finished? {
+  claim succeeds == (old @underway() is not none and old @venture_number == venture_number)
+  claim if fails { identical(self, old self) } else { @venture is none }
+  claim @finished_rounds() == old @finished_rounds()
 
-  // A trial that she ends has no verdict, and is logged exactly when it has a whole pair.
-  claim if succeeds and old @trial is some(ended) {
-    if result is some(:trial(entry)) {
-      (not ended.is_in_order() or entry.trial.verdict() == :no_verdict)
-        and not ended.pairs.is_empty()
-        and entry.trial.pairs == ended.pairs
-        and @unlogged_trials == old @unlogged_trials + [entry]
+  // It's logged exactly when it has a whole round.
+  claim if succeeds {
+    if result is some(entry) {
+      entry.kind() == old @venture?.kind()
+        and rounds_in(entry) == rounds_so_far(old @venture)
+        and not rounds_in(entry).is_empty()
+        and @unlogged == old @unlogged + [entry]
     } else {
-      ended.pairs.is_empty() and @unlogged_trials == old @unlogged_trials
+      rounds_so_far(old @venture).is_empty() and @unlogged == old @unlogged
     }
   }
 
-  if @outing_number != outing_number { fail Overtaken {} }
-  if @trial is some(current) {
-    var trial = current
-    trial.stop_early()
-    return @keep_trial(trial, now)
+  // A trial that she ends has no verdict.
+  claim if succeeds and old @is_in_order() and result is some(:trial(entry)) {
+    entry.trial.verdict() == :no_verdict
   }
 
-  var outing = @outing else fail Overtaken {}
-  outing.stop_early()
-  @keep(outing, now)
+  if @venture_number != venture_number { fail Overtaken {} }
+  var current = @venture else fail Overtaken {}
+  current.stop_early()
+  @keep(current, now)
 }
 
-fn Progress.keep(edit self, take outing: Outing, now: Moment) -> Finished? {
-  proved require @trial is none
-
+// Puts back a venture that has changed, and gives its entry if it's over and has earned one.
+fn Progress.keep(edit self, take changed: Venture, now: Moment) -> Finished? {
   @owes_answer = false
-  if not outing.is_over() {
-    @outing = outing
+  if not changed.is_over() {
+    @venture = changed
     return none
   }
 
-  @outing = none
-  if outing.rounds.is_empty() { return none }
-  entry = Entry { ended: now, outing }
+  @venture = none
+  if changed.rounds().is_empty() { return none }
+  entry = Finished(changed, now)
   @unlogged.push(entry)
-  :outing(entry)
+  entry
 }
 
-fn Progress.keep_trial(edit self, take trial: Trial, now: Moment) -> Finished? {
-  proved require @outing is none
-
-  @owes_answer = false
-  if not trial.is_over() {
-    @trial = trial
-    return none
-  }
-
-  @trial = none
-  if trial.pairs.is_empty() { return none }
-  entry = TrialEntry { ended: now, trial }
-  @unlogged_trials.push(entry)
-  :trial(entry)
-}
-
-pub fn Progress.forget(edit self, entries: [Entry], trials: [TrialEntry]) {
-  claim @outing == old @outing and @trial == old @trial and @bookmark() == old @bookmark()
+// These no longer wait for the logbook.
+pub fn Progress.forget(edit self, entries: [Finished]) {
+  claim @venture == old @venture and @bookmark() == old @bookmark()
   claim every entry in old @unlogged { @unlogged.has(entry) or entries.has(entry) }
-  claim every entry in old @unlogged_trials { @unlogged_trials.has(entry) or trials.has(entry) }
 
   @unlogged.retain(entry => not entries.has(entry))
-  @unlogged_trials.retain(entry => not trials.has(entry))
 }
 
 // The finished rounds and pairs that the logbook has yet to be given.
 pub fn Progress.finished(self) -> List<Round> {
-  claim result == @finished_rounds() + @finished_pairs()
+  claim result == @finished_rounds()
 
-  rounds = @unlogged.flat_map(entry => entry.outing.rounds) + (@outing?.rounds else [])
-  rounds + (@unlogged_trials.flat_map(entry => entry.trial.pairs) + (@trial?.pairs else []))
+  @unlogged.flat_map(entry => entry.rounds()) + (@venture?.rounds() else [])
 }
 
-// The outing or trial that has ended in the one change since `earlier`, if it earned an entry.
+// The venture that has ended in the one change since `earlier`, if it earned an entry.
 pub fn Progress.ending_since(self, earlier: Progress) -> Finished? {
-  if @unlogged.size > earlier.unlogged.size { return :outing(try @unlogged.last()) }
-  if @unlogged_trials.size > earlier.unlogged_trials.size {
-    return :trial(try @unlogged_trials.last())
-  }
-
-  none
+  if @unlogged.size > earlier.unlogged.size { try @unlogged.last() } else { none }
 }
 
-pub fn Progress.with_unlogged(
-  self,
-  take unlogged: List<Entry>,
-  take unlogged_trials: List<TrialEntry>,
-) -> Progress {
-  Progress { ..self, unlogged, unlogged_trials }
+pub fn Progress.with_unlogged(self, take unlogged: List<Finished>) -> Progress {
+  Progress { ..self, unlogged }
 }
 
 // Whether the two differ only in what's waiting for the logbook.
 pub fn Progress.stands_as(self, other: Progress) -> Bool {
-  @with_unlogged([], []) == other.with_unlogged([], [])
+  @with_unlogged([]) == other.with_unlogged([])
+}
+
+// Browsers already have this text, which keeps outings and trials apart, since outings came first.
+pub data StoredProgress {
+  outing: Outing? = none,
+  trial: Trial? = none,
+  outing_number: Int = 0,
+  showings: Int = 0,
+  owes_answer: Bool = false,
+  unlogged: List<Entry> = [],
+  unlogged_trials: List<TrialEntry> = [],
+}
+
+pub StoredProgress is Json
+
+pub Progress is StandIn {
+  fn stand_in(self) -> StoredProgress {
+    StoredProgress {
+      outing: if @venture is some(:outing(outing)) { outing } else { none },
+      trial: if @venture is some(:trial(trial)) { trial } else { none },
+      outing_number: @venture_number,
+      showings: @showings,
+      owes_answer: @owes_answer,
+      unlogged: logbook.outings_among(@unlogged),
+      unlogged_trials: logbook.trials_among(@unlogged),
+    }
+  }
+
+  fn from_stand_in(take stored: StoredProgress) -> Progress? {
+    current: Venture? = match (stored.outing, stored.trial) {
+      (some(outing), none) => :outing(outing)
+      (none, some(trial)) => :trial(trial)
+      (none, none) => none
+      (some(_), some(_)) => return none
+    }
+
+    if current?.is_over() == true { return none }
+    Progress {
+      venture: current,
+      venture_number: stored.outing_number,
+      showings: stored.showings,
+      owes_answer: stored.owes_answer,
+      unlogged: stored.unlogged.map(it => Finished.outing(it))
+        + stored.unlogged_trials.map(it => Finished.trial(it)),
+    }
+  }
+}
+
+// Sorting ventures into those fields, and back, loses none and makes none up.
+pub proof fn reads_back(progress: Progress, entry: Finished) {
+  spec back = Progress.from_stand_in(progress.stand_in())
+  claim back is some(read) and read.stands_as(progress)
+  claim back?.unlogged.size == progress.unlogged.size
+  claim back?.unlogged.has(entry) == progress.unlogged.has(entry)
 }

@@ -1,4 +1,4 @@
-import ./helpers/samples { play }
+import ./helpers/samples { play, trial_on }
 import ./helpers/saves { outing_before_trials, trial_before_paces }
 
 fn on_trial() -> Progress {
@@ -26,8 +26,8 @@ test "the answer that settles a trial leaves it waiting for the logbook, and no 
   var progress = on_trial()
   for _ in 0..13 { expect answer_next(edit progress) is none }
 
-  expect answer_next(edit progress) is some(:trial(entry)) and progress.unlogged_trials == [entry]
-  expect progress.underway() is none and progress.unlogged.is_empty()
+  expect answer_next(edit progress) is some(:trial(entry)) and progress.unlogged == [:trial(entry)]
+  expect progress.underway() is none
 }
 
 test "a trial reads back as it was saved, and not if its pairs are mislaid" {
@@ -37,6 +37,18 @@ test "a trial reads back as it was saved, and not if its pairs are mislaid" {
 
   expect json.try_decode<Progress>(saved) == progress
   expect json.try_decode<Progress>(saved.replace("pairs", "pairx")) is none
+}
+
+test "a save is refused if it has both an outing and a trial, or one that's over" {
+  outing = json.decode<StoredProgress>(outing_before_trials).outing
+  trial = json.decode<StoredProgress>(trial_before_paces).trial
+  stored = each(
+    StoredProgress { outing, trial },
+    StoredProgress { outing: play((_, _) => 1) },
+    StoredProgress { trial: trial_on(1, :leaps, [(0, 1)]).trial },
+  )
+
+  expect json.try_decode<Progress>(json.encode(stored)) is none
 }
 
 test "a yes to ending an outing doesn't end a trial that has begun since" {
@@ -57,7 +69,7 @@ test "a round or a pair has the pace that was chosen for its first route, and is
   }
 
   expect json.try_decode<Progress>(json.encode(progress)) == progress
-  finished = progress.outing?.rounds else progress.trial?.pairs else []
+  finished = progress.venture?.rounds() else []
   expect finished.map(round => round.pace) == [:brisk, :gentle, :steady]
 }
 

@@ -77,5 +77,5 @@ fn next_label() -> Text {
   round = game.underway else return "Start climbing"
   if game.is_turning_around { return "Turn around" }
   if not round.answers.is_empty() { return "Next route" }
-  if game.venture == :trial { "Next pair" } else { "On to {round.routes.length()} ledges" }
+  if game.venture_kind == :trial { "Next pair" } else { "On to {round.routes.length()} ledges" }
 }

@@ -16,7 +16,7 @@ pub fn Unsaved.new(saved: Progress) -> Unsaved { Unsaved { saved, own: saved } }
 
 // Takes this tab's version after one more change.
 pub fn Unsaved.advance(edit self, next: Progress) {
-  if next.outing_number == @saved.outing_number and next.ending_since(@own) is some(ending) {
+  if next.venture_number == @saved.venture_number and next.ending_since(@own) is some(ending) {
     @disputed = ending
   }
 
@@ -32,46 +32,26 @@ pub fn Unsaved.rejoin(edit self, theirs: Progress) {
   claim @own.stands_as(if theirs.stands_as(old @saved) { old @own } else { theirs })
 
   // This tab's ending of what the other has played is never logged.
-  claim if not theirs.stands_as(old @saved) {
-    match old @disputed {
-      some(:outing(entry)) => theirs.unlogged.has(entry) or not @own.unlogged.has(entry)
-      some(:trial(entry)) =>
-        theirs.unlogged_trials.has(entry) or not @own.unlogged_trials.has(entry)
-      none => true
-    }
+  claim if not theirs.stands_as(old @saved) and old @disputed is some(entry) {
+    theirs.unlogged.has(entry) or not @own.unlogged.has(entry)
   }
 
   // Whatever else either tab has ended still waits for the logbook.
   claim every entry in old @own.unlogged + theirs.unlogged {
-    @own.unlogged.has(entry) or (old @saved).unlogged.has(entry) or old @disputed == :outing(entry)
-  }
-
-  claim every entry in old @own.unlogged_trials + theirs.unlogged_trials {
-    @own.unlogged_trials.has(entry)
-      or (old @saved).unlogged_trials.has(entry)
-      or old @disputed == :trial(entry)
+    @own.unlogged.has(entry) or (old @saved).unlogged.has(entry) or old @disputed == entry
   }
 
   var ours = copy @own
   is_overruled = @is_overruled_by(theirs)
-  if is_overruled {
-    match @disputed.take() {
-      some(:outing(entry)) => ours.forget([entry], [])
-      some(:trial(entry)) => ours.forget([], [entry])
-      none => {}
-    }
-  }
+  if is_overruled and @disputed.take() is some(entry) { ours.forget([entry]) }
 
-  @own = (if is_overruled { theirs } else { ours }).with_unlogged(
-    merged(@saved.unlogged, ours.unlogged, theirs.unlogged),
-    merged(@saved.unlogged_trials, ours.unlogged_trials, theirs.unlogged_trials),
-  )
-
+  waiting = merged(@saved.unlogged, ours.unlogged, theirs.unlogged)
+  @own = (if is_overruled { theirs } else { ours }).with_unlogged(waiting)
   @saved = theirs
 }
 
 // Two tabs have each changed a list. This has what either added, and lacks what either removed.
-fn merged<T: Equal + Copy + Owned>(was: [T], ours: [T], theirs: [T]) -> List<T> {
+fn merged(was: [Finished], ours: [Finished], theirs: [Finished]) -> List<Finished> {
   claim every it in ours { result.has(it) or was.has(it) }
   claim every it in theirs { result.has(it) or was.has(it) }
 
