@@ -2,6 +2,7 @@
 import random { Rng }
 import widgets/dialog
 import widgets/toasts
+import ./attempt { Attempt, Cause, Phase }
 import ./climb { Climb, Direction, Taps }
 import ./cliff { Ledge }
 import ./ibex
@@ -21,28 +22,6 @@ import ./venture { Venture, VentureKind }
 
 // This is long enough to see her top out or fall.
 const time_to_finish = 1100ms
-
-// What cut short her one look at a route, or her answer to it.
-pub type Cause = hiding | dialog | leaving
-
-pub type Phase = watching | interrupted | starting_over(Cause) | climbing | finishing | reviewing
-
-// A practice climb has no kind, and isn't scored.
-pub data Attempt {
-  climb: Climb,
-  kind: Kind?,
-  title: Text,
-  phase: Phase = :watching,
-
-  // These are only for a trial. Once her answer has finished a pair, the second is how the trial
-  // then stood, whatever another tab goes on to do.
-  pair_number: Int? = none,
-  trial_so_far: Trial? = none,
-}
-
-pub fn Attempt.venture(self) -> VentureKind {
-  if @pair_number is none { :outing } else { :trial }
-}
 
 pub type Screen =
   | welcome
@@ -64,17 +43,12 @@ pub live venture_kind: VentureKind? = @stored.value.venture?.kind()
 
 pub var screen = first_screen()
 
-// Where the outing or trial stood for this tab's latest attempt, unless that was practice.
-var bookmark: Bookmark? = none
-
 // How often play that this tab couldn't save has given way to another tab's.
 var times_overruled = 0
 
-// The outing or trial that her latest answer ended, if it did.
-pub var latest: Finished? = none
-
 pub live attempt: Attempt? = if @screen is :attempt(current) { current } else { none }
 pub live phase: Phase? = @attempt?.phase
+live bookmark: Bookmark? = @attempt?.bookmark()
 
 pub live direction: Direction = match @screen {
   :attempt(current) => current.climb.direction
@@ -95,16 +69,18 @@ pub live has_route_in_hand = @phase is some(:watching | :climbing)
 
 // Until she answers, the route on the screen is the one that her answer will be kept against.
 tested claim if @attempt is some(current)
-    and current.kind is not none
+    and current.purpose is not :practice
     and current.phase is :watching | :interrupted | :climbing {
   @underway is some(round)
-    and round.next_kind() == current.kind
+    and round.next_kind() == current.route_kind()
     and round.next_climb() == Climb { ..current.climb, taps: [] }
 }
 
 // And her turn only comes after a showing that has been counted.
-tested claim if @phase == :climbing and @attempt?.kind is not none {
-  @bookmark?.showing is not none and @stored.value.bookmark() == @bookmark
+tested claim if @attempt is some(current)
+    and current.purpose is not :practice
+    and current.phase == :climbing {
+  current.has_spent_look() and @stored.value.bookmark() == current.bookmark()
 }
 
 fn new_seed() -> Int { Random.below(1 << 48) }
@@ -165,7 +141,7 @@ fn drop_unsaved_play(has_lost_rounds: Bool) {
 }
 
 fn give_way() {
-  if @attempt is some(current) { give_way_in(current.venture()) }
+  if @attempt?.venture_kind() is some(kind) { give_way_in(kind) }
 }
 
 fn give_way_in(overtaken: VentureKind) { @screen = :overtaken(overtaken, @direction) }
@@ -173,8 +149,7 @@ fn give_way_in(overtaken: VentureKind) { @screen = :overtaken(overtaken, @direct
 pub fn practice() {
   var rng = new_rng()
   climb = Climb { route: setter.set_practice(edit rng), direction: @direction }
-  @bookmark = none
-  begin(Attempt { climb, kind: none, title: "Practice" })
+  begin(Attempt { purpose: :practice, climb })
 }
 
 // If another tab has started something meanwhile, she stays where she is, and is offered that.
@@ -197,17 +172,9 @@ pub fn start_over() { _ = begin_next_route() }
 fn begin_next_route() -> Bool {
   seed = new_seed()
   starts_over = @stored.change(it => it.carry_on(seed))
-
-  @bookmark = @stored.value.bookmark()
-  round = @underway else panic("carrying on leaves a round underway")
-  climb = round.next_climb() else panic("a round that's underway has a next route")
-  title = title_in(round, round.answers.size + 1)
-  pair_number = @trial.map(current => current.pairs.size + 1)
-  begin(Attempt { climb, kind: round.next_kind(), title, pair_number })
+  begin(Attempt.due_in(@stored.value) else panic("carrying on leaves a route due"))
   starts_over
 }
-
-fn title_in(round: Round, number: Int) -> Text { "Route {number} of {round.order.size}" }
 
 fn begin(take next: Attempt) {
   sound.prepare()
@@ -216,7 +183,7 @@ fn begin(take next: Attempt) {
 
 // Leaves a review for whatever comes next.
 pub fn go_on() {
-  if @latest is some(entry) { open_card(entry) } else { carry_on() }
+  if @attempt?.ended is some(entry) { open_card(entry) } else { carry_on() }
 }
 
 pub live is_turning_around = @direction == :up and @underway?.direction == :down
@@ -264,21 +231,15 @@ fn cost_of_ending(current: Venture) -> Text {
 }
 
 fn move_phase(from: Phase, to: Phase) {
-  if edit @screen is :attempt(current) and current.phase == from { current.phase = to }
+  if edit @screen is :attempt(current) { current.move_phase(from, to) }
 }
 
 // A fall from a route that she couldn't watch to its end would prove nothing, and nor would a clean
 // climb after a second look. The new round is set when she carries on, so that whichever tab she
 // does that in can tell her why.
 pub fn interrupt(cause: Cause) {
-  if edit @screen is :attempt(current) and current.phase == :watching {
-    if @bookmark is some(bookmark) and bookmark.showing is not none {
-      current.title = title_in(bookmark.round, 1)
-      current.phase = :starting_over(cause)
-    } else {
-      current.phase = :interrupted
-    }
-  }
+  current = @attempt else return
+  move_phase(:watching, if current.has_spent_look() { :starting_over(cause) } else { :interrupted })
 }
 
 pub fn watch_again() { move_phase(:interrupted, :watching) }
@@ -311,12 +272,9 @@ pub fn finish() {
 
 fn record(bookmark: Bookmark, taps: Taps) {
   (seed, now) = (new_seed(), Clock.now())
-  @latest = @stored.change(it => it.answer(bookmark, taps, seed, now))
-  answered = if @latest is some(:trial(entry)) { some(entry.trial) } else { copy @trial }
-  if edit @screen is :attempt(current) and answered?.pairs.size == current.pair_number {
-    current.trial_so_far = answered
-  }
-
+  ended = @stored.change(it => it.answer(bookmark, taps, seed, now))
+  unfinished = copy @stored.value.venture
+  if edit @screen is :attempt(current) { current.note_outcome(ended, unfinished) }
   log_finished()
 }
 
@@ -336,7 +294,8 @@ task show_route {
 fn spend_look() {
   unshown = copy @bookmark else return
   chosen = copy pacing.chosen
-  @bookmark = @stored.change(it => it.show(unshown, chosen))
+  shown = @stored.change(it => it.show(unshown, chosen))
+  if edit @screen is :attempt(current) { current.note_showing(shown) }
 }
 
 task call_ibex_back {

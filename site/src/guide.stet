@@ -1,7 +1,8 @@
 // The panel beside the cliff, which says what to do next.
 import icons { Icon }
+import ./attempt { Attempt, Cause }
 import ./climb { Climb, most_taps }
-import ./game { Attempt, Cause }
+import ./game
 import ./review { Review }
 import ./venture { VentureKind }
 
@@ -64,18 +65,36 @@ view Overtaken(venture: VentureKind) {
 
 view Stage(attempt: Attempt) {
   climb = attempt.climb
-  place = attempt.pair_number.map(number => "Pair {number}") else climb.direction.label
 
-  <p class="eyebrow">"{place} · {climb.route.size()} ledges · {attempt.title}"</p>
+  <p class="eyebrow">"{series_of(attempt)} · {climb.route.size()} ledges · {title_of(attempt)}"</p>
   match attempt.phase {
     :watching => <Watching climb={climb}/>
     :interrupted => <Interrupted/>
-    :starting_over(cause) => <StartingOver venture={attempt.venture()} cause={cause}/>
+    :starting_over(cause) => if attempt.venture_kind() is some(venture) {
+      <StartingOver venture={venture} cause={cause}/>
+    }
     :climbing => <Climbing climb={climb}/>
     :finishing => <h2>
       if climb.is_clean() { "Made it!" } else { "Whoa!" }
     </h2>
     :reviewing => <Review attempt={attempt}/>
+  }
+}
+
+fn series_of(attempt: Attempt) -> Text {
+  match attempt.purpose {
+    :practice | :outing(_) => attempt.climb.direction.label
+    :trial(_, pair_number) => "Pair {pair_number}"
+  }
+}
+
+fn title_of(attempt: Attempt) -> Text {
+  match attempt.purpose {
+    :practice => "Practice"
+    :outing(bookmark) | :trial(bookmark, _) => {
+      answered = if attempt.phase is :starting_over(_) { 0 } else { bookmark.round.answers.size }
+      "Route {answered + 1} of {bookmark.round.order.size}"
+    }
   }
 }
 

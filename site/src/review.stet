@@ -1,7 +1,8 @@
 // What she's told after each climb.
+import ./attempt { Attempt }
 import ./cliff
 import ./climb { Climb }
-import ./game { Attempt }
+import ./game
 import ./route { Route }
 import ./sketch { Sketch }
 import ./slips
@@ -10,7 +11,8 @@ import ./trial { Trial }
 const most_slips_listed = 3
 
 pub view Review(attempt: Attempt) {
-  mistakes = attempt.climb.mistakes()
+  (mistakes, kind) = (attempt.climb.mistakes(), attempt.route_kind())
+  is_practice = attempt.purpose == :practice
 
   <h2>
     if mistakes == 0 { "A clean climb" } else { {mistakes.with_noun("mistake")} }
@@ -19,22 +21,22 @@ pub view Review(attempt: Attempt) {
     <p class="standing danger" role="alert">"Your latest climbs couldn't be saved."</p>
   }
   if attempt.trial_so_far is some(trial) { <Standing trial={trial}/> }
-  <div class="review kind-{attempt.kind?.name else "tidy"}">
+  <div class="review kind-{kind.name}">
     <Sketch climb={attempt.climb}/>
     <div class="notes">
       <p class="measures">
-        <strong>"{attempt.kind?.label else "Practice"} route"</strong> " "
+        <strong>"{if is_practice { "Practice" } else { kind.label }} route"</strong> " "
         <Measures route={attempt.climb.route}/>
       </p>
       if mistakes > 0 { <Slips climb={attempt.climb}/> }
     </div>
   </div>
   <footer>
-    if attempt.kind is none {
+    if is_practice {
       <button autofocus class="primary" on.click={game.start_climb()}>"Climb for real"</button>
       <button on.click={game.practice()}>"Practice again"</button>
     } else {
-      <button autofocus class="primary" on.click={game.go_on()}>{next_label()}</button>
+      <button autofocus class="primary" on.click={game.go_on()}>{next_label(attempt)}</button>
     }
   </footer>
 }
@@ -69,9 +71,9 @@ view Measures(route: Route) {
   <span>{route.long_leaps().with_noun("long leap")}</span>
 }
 
-fn next_label() -> Text {
-  if game.latest is some(:outing(_)) { return "See your route card" }
-  if game.latest is some(:trial(_)) { return "See your trial card" }
+fn next_label(attempt: Attempt) -> Text {
+  if attempt.ended is some(:outing(_)) { return "See your route card" }
+  if attempt.ended is some(:trial(_)) { return "See your trial card" }
 
   // Another tab may have ended the outing or trial.
   round = game.underway else return "Start climbing"
