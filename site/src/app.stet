@@ -1,14 +1,15 @@
 import widgets/dialog
 import widgets/toasts
-import ./game
 import ./guide { Guide }
 import ./header { Header }
 import ./keys
 import ./logbook
 import ./outing
+import ./phases
 import ./progress
 import ./round
 import ./scene { Scene }
+import ./screens
 import ./sheet { CardSheet, LogbookSheet, TrialSheet }
 import ./trial
 
@@ -20,18 +21,18 @@ claim before outing.Outing.stop_early() { dialog.confirm returned true }
 claim before trial.Trial.stop_early() { dialog.confirm returned true }
 
 // Only finishing a climb adds an answer to either.
-claim never uses outing.Outing.record except [game.finish]
-claim never uses trial.Trial.record except [game.finish]
+claim never uses outing.Outing.record except [phases.finish]
+claim never uses trial.Trial.record except [phases.finish]
 
 // And only showing a route settles a round's pace.
 claim never uses round.Round.paced except [progress.Progress.show]
 
 view Page() {
-  <div class="world" class.evening={game.direction == :down} on.keydown={keys.press(event)}>
+  <div class="world" class.evening={screens.direction == :down} on.keydown={keys.press(event)}>
     <Header/>
     <main>
       <Scene/>
-      match game.screen {
+      match screens.screen {
         :card(:outing(entry)) => <CardSheet entry={entry}/>
         :card(:trial(entry)) => <TrialSheet entry={entry}/>
         :logbook => <LogbookSheet/>

@@ -78,7 +78,3 @@ pub fn Attempt.note_outcome(edit self, take ended: Finished?, unfinished: Ventur
 
   @ended = ended
 }
-
-pub fn Attempt.move_phase(edit self, from: Phase, to: Phase) {
-  if @phase == from { @phase = to }
-}

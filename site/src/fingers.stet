@@ -2,9 +2,9 @@
 // events once one has slid, so this goes by touch events.
 import browser
 import ./cliff { Ledge }
-import ./game
 import ./hand { Hand, Spot }
 import ./ledges
+import ./phases
 
 // This is only drawn in her turn, so a finger that was already down taps nothing.
 pub view Fingers() {
@@ -36,7 +36,7 @@ pub view Fingers() {
     under = ledge_of(document.element_from_point(touch.client_x, touch.client_y))
     if @hand.lift(touch.identifier, spot_of(touch), under) is some(ledge) {
       ledges.focus_unseen(ledge)
-      game.tap(ledge)
+      phases.tap(ledge)
     }
 
     // Otherwise a click would follow.

@@ -1,4 +1,6 @@
 import test_tabs { css, open_tab, wait }
+import ./cliff { Ledge }
+import ./climb { Climb, Direction }
 import ./helpers/player {
   answer, climb_cleanly, end_outing, fall_three_times, press_on, tap_all, watch,
 }

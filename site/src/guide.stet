@@ -3,16 +3,24 @@ import icons { Icon }
 import ./attempt { Attempt, Cause }
 import ./climb { Climb, most_taps }
 import ./game
+import ./phases
 import ./review { Review }
+import ./screens
+import ./starting
 import ./venture { VentureKind }
 
 pub view Guide() {
-  <section class="guide" class.mid-route={game.has_route_in_hand} aria-label="Guide" tabindex="-1">
-    match game.screen {
+  <section
+    class="guide"
+    class.mid-route={screens.has_route_in_hand}
+    aria-label="Guide"
+    tabindex="-1"
+  >
+    match screens.screen {
       :welcome => <Welcome/>
       :turnaround => <Turnaround/>
       :attempt(attempt) => <Stage attempt={attempt}/>
-      :overtaken(venture, _) => <Overtaken venture={venture}/>
+      :gave_way(venture, _) => <Overtaken venture={venture}/>
       :card(_) | :logbook => {}
     }
   </section>
@@ -31,10 +39,10 @@ view Welcome() {
     </p>
   }
   <footer>
-    <button autofocus class="primary" on.click={game.start_climb()}>
+    <button autofocus class="primary" on.click={starting.start_next_route()}>
       if game.underway is none { "Start climbing" } else { "Carry on" }
     </button>
-    <button on.click={game.practice()}>"Practice first"</button>
+    <button on.click={starting.start_practice()}>"Practice first"</button>
   </footer>
 }
 
@@ -46,8 +54,8 @@ view Turnaround() {
     ", from the last ledge to the first."
   </p>
   <footer>
-    <button autofocus class="primary" on.click={game.start_climb()}>"Start down"</button>
-    <button on.click={game.practice()}>"Practice first"</button>
+    <button autofocus class="primary" on.click={starting.start_next_route()}>"Start down"</button>
+    <button on.click={starting.start_practice()}>"Practice first"</button>
   </footer>
 }
 
@@ -57,7 +65,7 @@ view Overtaken(venture: VentureKind) {
   </h2>
   <p>"That happened in another tab, so an answer here isn't scored."</p>
   <footer>
-    <button autofocus class="primary" on.click={game.carry_on()}>
+    <button autofocus class="primary" on.click={starting.turn_around_or_start_next_route()}>
       if game.underway is none { "Start climbing" } else { "Carry on" }
     </button>
   </footer>
@@ -112,7 +120,9 @@ view Watching(climb: Climb) {
 view Interrupted() {
   <h2>"The ibex waited for you"</h2>
   <footer>
-    <button autofocus class="primary" on.click={game.watch_again()}>"Watch from the start"</button>
+    <button autofocus class="primary" on.click={phases.watch_again()}>
+      "Watch from the start"
+    </button>
   </footer>
 }
 
@@ -126,7 +136,9 @@ view StartingOver(venture: VentureKind, cause: Cause) {
   <h2>"The {venture.part} starts over"</h2>
   <p role="alert">"{reason(cause)} Each route gets one look, so you'll have new ones."</p>
   <footer>
-    <button autofocus class="primary" on.click={game.start_over()}>"Watch a new route"</button>
+    <button autofocus class="primary" on.click={starting.start_next_route(was_told: true)}>
+      "Watch a new route"
+    </button>
   </footer>
 }
 
@@ -144,10 +156,10 @@ view Climbing(climb: Climb) {
     }
   </p>
   <footer>
-    <button class="primary" disabled={not game.has_tapped} on.click={game.finish()}>
+    <button class="primary" disabled={not phases.has_tapped} on.click={phases.finish()}>
       if is_up { "Top out" } else { "Step off" }
     </button>
-    <button disabled={not game.has_tapped} on.click={game.step_back()}>
+    <button disabled={not phases.has_tapped} on.click={phases.step_back()}>
       <Icon name={icons.undo_2}/>"Step back"
     </button>
   </footer>

@@ -1,27 +1,30 @@
 // The title, and the buttons along the top of the page.
 import icons { Icon }
+import ./ending
 import ./game
 import ./help { Help }
 import ./pacing
+import ./phases
+import ./screens
 import ./sound
 
 pub view Header() {
   var shows_help = false
 
   fn open_help() {
-    game.interrupt(:dialog)
+    phases.interrupt(:dialog)
     @shows_help = true
   }
 
   <header>
     <h1>"Follow the Ibex"</h1>
     if game.venture_kind is some(venture) {
-      <button class="ghost" aria-label="End {venture.name}" on.click={game.ask_to_stop()}>
+      <button class="ghost" aria-label="End {venture.name}" on.click={ending.ask_to_end()}>
         <Icon name={icons.flag}/><span class="wide-only">"End {venture.name}"</span>
       </button>
     }
-    if game.attempt is none and game.screen != :logbook {
-      <button class="ghost" aria-label="Logbook" on.click={game.open_logbook()}>
+    if screens.attempt is none and screens.screen != :logbook {
+      <button class="ghost" aria-label="Logbook" on.click={screens.open(:logbook)}>
         <Icon name={icons.book_open}/><span class="wide-only">"Logbook"</span>
       </button>
     }
@@ -52,7 +55,7 @@ view PaceButton() {
       <small>"Pace "</small>{pacing.chosen.label}
     </button>
     <div aria-live="polite">
-      if game.held_pace is some(held)
+      if phases.held_pace is some(held)
           and held != pacing.chosen
           and game.venture_kind is some(venture) {
         <p class="pace-note">"This {venture.part} stays {held.label}"</p>

@@ -1,8 +1,9 @@
 // The keys that work anywhere on the page during her turn.
 import widgets/shortcuts { Command }
 import ./cliff
-import ./game
 import ./ledges
+import ./phases
+import ./screens
 
 pub type Shortcut = step_back | finish
 
@@ -14,18 +15,18 @@ pub const commands: List<Command<Shortcut>> = [
 var listener = shortcuts.Listener()
 
 pub fn press(event: KeyEvent) {
-  if game.phase != :climbing or ledges.is_for_browser(event) { return }
+  if screens.phase != :climbing or ledges.is_for_browser(event) { return }
   if event.key == "Tab" { ledges.show_cursor() }
 
   // A ledge keeps the arrow keys to itself, so this is only reached while none has the focus.
   if event.key.starts_with("Arrow") {
     event.prevent_default()
-    ledges.focus(if game.direction == :up { 0 } else { cliff.top_tier * cliff.ledges_per_tier })
+    ledges.focus(if screens.direction == :up { 0 } else { cliff.top_tier * cliff.ledges_per_tier })
   }
 
   shortcut = @listener.press(event, commands) else return
   match shortcut {
-    :step_back => game.step_back()
-    :finish => game.finish()
+    :step_back => phases.step_back()
+    :finish => phases.finish()
   }
 }

@@ -2,6 +2,7 @@
 import ./game
 import ./outing { Outing }
 import ./shape { Shape }
+import ./starting
 import ./trial { first_length, most_pairs }
 
 pub view TrialOffer(outing: Outing) {
@@ -10,7 +11,9 @@ pub view TrialOffer(outing: Outing) {
     if game.venture_kind is some(venture) {
       <p role="status">"Your {venture.name} is unfinished, so nothing else can start yet."</p>
       <div class="row">
-        <button on.click={game.carry_on()}>"Carry on with your {venture.name}"</button>
+        <button on.click={starting.turn_around_or_start_next_route()}>
+          "Carry on with your {venture.name}"
+        </button>
       </div>
     } else {
       <p>
@@ -18,7 +21,9 @@ pub view TrialOffer(outing: Outing) {
       </p>
       <div class="row">
         for shape in Shape.all {
-          <button on.click={game.start_trial(shape, outing)}>"Put {shape.noun} on trial"</button>
+          <button on.click={starting.start_trial(shape, outing)}>
+            "Put {shape.noun} on trial"
+          </button>
         }
       </div>
     }

@@ -4,8 +4,10 @@ import ./cliff
 import ./climb { Climb }
 import ./game
 import ./route { Route }
+import ./screens
 import ./sketch { Sketch }
 import ./slips
+import ./starting
 import ./trial { Trial }
 
 const most_slips_listed = 3
@@ -17,7 +19,7 @@ pub view Review(attempt: Attempt) {
   <h2>
     if mistakes == 0 { "A clean climb" } else { {mistakes.with_noun("mistake")} }
   </h2>
-  if game.has_unsaved_rounds {
+  if game.stored.has_unsaved_rounds {
     <p class="standing danger" role="alert">"Your latest climbs couldn't be saved."</p>
   }
   if attempt.trial_so_far is some(trial) { <Standing trial={trial}/> }
@@ -33,10 +35,14 @@ pub view Review(attempt: Attempt) {
   </div>
   <footer>
     if is_practice {
-      <button autofocus class="primary" on.click={game.start_climb()}>"Climb for real"</button>
-      <button on.click={game.practice()}>"Practice again"</button>
+      <button autofocus class="primary" on.click={starting.start_next_route()}>
+        "Climb for real"
+      </button>
+      <button on.click={starting.start_practice()}>"Practice again"</button>
     } else {
-      <button autofocus class="primary" on.click={game.go_on()}>{next_label(attempt)}</button>
+      <button autofocus class="primary" on.click={leave_review(attempt)}>
+        {next_label(attempt)}
+      </button>
     }
   </footer>
 }
@@ -71,13 +77,18 @@ view Measures(route: Route) {
   <span>{route.long_leaps().with_noun("long leap")}</span>
 }
 
+fn leave_review(attempt: Attempt) {
+  if attempt.ended is some(entry) { return screens.open(:card(entry)) }
+  starting.turn_around_or_start_next_route()
+}
+
 fn next_label(attempt: Attempt) -> Text {
   if attempt.ended is some(:outing(_)) { return "See your route card" }
   if attempt.ended is some(:trial(_)) { return "See your trial card" }
 
   // Another tab may have ended the outing or trial.
   round = game.underway else return "Start climbing"
-  if game.is_turning_around { return "Turn around" }
+  if starting.is_turning_around { return "Turn around" }
   if not round.answers.is_empty() { return "Next route" }
   if game.venture_kind == :trial { "Next pair" } else { "On to {round.routes.length()} ledges" }
 }

@@ -1,14 +1,16 @@
 // The cliff, with the ibex and the climber on it.
-import ./climb { Climb, Direction }
 import ./cliff
+import ./climb { Climb, Direction }
+import ./demo
 import ./figures { Climber, Ibex }
 import ./fingers { Fingers }
-import ./game
 import ./geometry { Point }
 import ./hopper { Hopper }
 import ./ibex
 import ./ledges { Ledges }
+import ./phases
 import ./scenery { Scenery }
+import ./screens
 
 // She stands beside the ibex's place.
 const in_meadow = Point { x: cliff.meadow.x - 70, y: cliff.meadow.y }
@@ -32,7 +34,7 @@ pub view Scene() {
 
   // After a stroll the ibex always faces one way, or it would show which side its last ledge was
   // on.
-  live is_strolling = game.phase == :watching or game.screen == :welcome
+  live is_strolling = screens.phase == :watching or demo.is_running
 
   // Out of her turn, the ledges can't be clicked, hovered over or focused.
   <div
@@ -40,7 +42,7 @@ pub view Scene() {
     role="presentation"
     class.shows-hover={@shows_hover}
     class.shows-cursor={ledges.shows_cursor}
-    inert={game.phase != :climbing}
+    inert={screens.phase != :climbing}
     on.pointerover={@shows_hover = not (event.touch or event.pen)}
     on.click={ledges.hide_cursor()}
   >
@@ -51,24 +53,24 @@ pub view Scene() {
       preserveAspectRatio="xMidYMax meet"
     >
       <Scenery/>
-      <Ledges on.tap={game.tap(value)}/>
-      if game.has_tapped { <Goal/> }
+      <Ledges on.tap={phases.tap(value)}/>
+      if phases.has_tapped { <Goal/> }
       <Hopper id="ibex" key={ibex.stroll_number} trail={ibex.trail} is_waiting={not @is_strolling}>
         <Ibex/>
       </Hopper>
       <Player/>
     </svg>
   </div>
-  if game.phase == :climbing { <Fingers/> }
+  if screens.phase == :climbing { <Fingers/> }
   <p id="commentary" class="sr-only" aria-live="assertive">
-    if game.phase == :watching and ibex.ledge is some(ledge) { {ledges.name_of(ledge)} }
-    if game.phase == :climbing { "Your turn" }
+    if screens.phase == :watching and ibex.ledge is some(ledge) { {ledges.name_of(ledge)} }
+    if screens.phase == :climbing { "Your turn" }
   </p>
 }
 
 // She taps the summit or the meadow to end her answer.
 view Goal() {
-  is_up = game.direction == :up
+  is_up = screens.direction == :up
 
   <g
     class="goal"
@@ -76,8 +78,8 @@ view Goal() {
     tabindex="0"
     aria-label={if is_up { "The summit" } else { "The meadow" }}
     transform="translate({cliff.summit.x} {if is_up { 154 } else { 786 }})"
-    on.click={game.finish()}
-    on.keydown={if ledges.is_press(event) { game.finish() }}
+    on.click={phases.finish()}
+    on.keydown={if ledges.is_press(event) { phases.finish() }}
   >
     <rect
       class="reach"
@@ -94,24 +96,24 @@ view Goal() {
 }
 
 view Player() {
-  climb = game.attempt?.climb
-  is_judged = game.phase == :finishing or game.phase == :reviewing
+  climb = screens.attempt?.climb
+  is_judged = screens.phase == :finishing or screens.phase == :reviewing
   has_fallen = is_judged and climb?.is_clean() == false
   has_arrived = is_judged and not has_fallen
-  so_far = climb.map(current => trail_of(current)) else [start_of(game.direction)]
-  trail = if has_arrived { so_far + [end_of(game.direction)] } else { so_far }
+  so_far = climb.map(current => trail_of(current)) else [start_of(screens.direction)]
+  trail = if has_arrived { so_far + [end_of(screens.direction)] } else { so_far }
 
   // She reappears at her start for each route, but not for the strolls on the first screen.
   start_number = if climb is none { 0 } else { ibex.stroll_number }
 
-  <Hopper id="climber" key={(start_number, game.direction)} trail={trail}>
+  <Hopper id="climber" key={(start_number, screens.direction)} trail={trail}>
     if has_fallen {
       <g class="swinging">
         <path class="rope" d="M 0 6 V 66"/>
         <g class="falling"><Climber/></g>
       </g>
     } else {
-      <g class.cheering={has_arrived} class.teetering={game.has_tapped}><Climber/></g>
+      <g class.cheering={has_arrived} class.teetering={phases.has_tapped}><Climber/></g>
     }
   </Hopper>
 }

@@ -7,6 +7,9 @@ import ./card { Card }
 import ./game
 import ./history { History }
 import ./logbook { Entry, TrialEntry }
+import ./logging
+import ./screens
+import ./starting
 import ./trial_card { TrialCard }
 
 pub view CardSheet(entry: Entry) {
@@ -15,9 +18,9 @@ pub view CardSheet(entry: Entry) {
     <Card outing={entry.outing}/>
     <footer>
       if game.underway is none {
-        <button class="primary" on.click={game.start_climb()}>"Climb again"</button>
+        <button class="primary" on.click={starting.start_next_route()}>"Climb again"</button>
       } else {
-        <button class="primary" on.click={game.set_out()}>"Back to the cliff"</button>
+        <button class="primary" on.click={screens.open_first_screen()}>"Back to the cliff"</button>
       }
       <CopyButton text={card.as_text(entry.outing)}/>
     </footer>
@@ -29,7 +32,7 @@ pub view TrialSheet(entry: TrialEntry) {
     <p class="eyebrow">"Trial of {entry.trial.suspect.noun} · {locale.moment_date(entry.ended)}"</p>
     <TrialCard trial={entry.trial}/>
     <footer>
-      <button class="primary" on.click={game.set_out()}>"Back to the cliff"</button>
+      <button class="primary" on.click={screens.open_first_screen()}>"Back to the cliff"</button>
       <CopyButton text={trial_card.as_text(entry.trial)}/>
     </footer>
   </Paper>
@@ -51,10 +54,14 @@ pub view LogbookSheet() {
   <Paper label="Your logbook">
     <p class="eyebrow">"Your logbook"</p>
     <Damage/>
-    <History entries={game.outings} trials={game.trials} on.open={game.open_card(value)}/>
+    <History
+      entries={logging.outings}
+      trials={logging.trials}
+      on.open={screens.open(:card(value))}
+    />
     <footer>
-      <button class="primary" on.click={game.set_out()}>"Back to the cliff"</button>
-      if logbook.has_anything or not game.outings.is_empty() or not game.trials.is_empty() {
+      <button class="primary" on.click={screens.open_first_screen()}>"Back to the cliff"</button>
+      if logbook.has_anything or not logging.outings.is_empty() or not logging.trials.is_empty() {
         <button class="ghost" on.click={await ask_to_erase()}>"Erase logbook"</button>
       }
     </footer>
@@ -63,9 +70,9 @@ pub view LogbookSheet() {
 
 view Damage() {
   if logbook.outing_shelf.has_unreadable_text {
-    part = if not game.outings.is_empty() {
+    part = if not logging.outings.is_empty() {
       "An older part of the logbook"
-    } else if game.trials.is_empty() {
+    } else if logging.trials.is_empty() {
       "The logbook"
     } else {
       "The outings in the logbook"
@@ -75,7 +82,7 @@ view Damage() {
   }
 
   if logbook.trial_shelf.has_unreadable_text {
-    part = if game.trials.is_empty() { "The trials" } else { "Some older trials" }
+    part = if logging.trials.is_empty() { "The trials" } else { "Some older trials" }
     <Unread what="{part} in the logbook"/>
   }
 
@@ -95,7 +102,7 @@ fn ask_to_erase() {
     accept: "Erase",
     is_destructive: true,
   ) {
-    game.erase_logbook()
+    logging.erase_all()
   }
 }
 
