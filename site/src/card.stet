@@ -70,7 +70,7 @@ view RoundRoutes(round: Round, number: Int) {
 pub fn as_text(outing: Outing) -> Text {
   found = diagnosis.diagnose([outing])
   caveat = if found.is_tentative() { " That could still be luck." } else { "" }
-  var lines = ["Follow the Ibex: {found.verdict().headline}.{caveat}"].list()
+  var lines = ["Follow the Ibex: {found.conclusion().headline}.{caveat}"].list()
   for direction in Direction.all {
     if not outing.has_tried(direction) { continue }
     each_span = kinds_for(direction).map(kind => "{kind.name} {span_text(outing, kind, direction)}")

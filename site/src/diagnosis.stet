@@ -13,24 +13,24 @@ pub table Evidence | label: Str {
 }
 
 // Her mistakes on a tidy route, and on its tangled or leaping twin.
-pub data Pair { tidy: Int, twin: Int }
+pub data Comparison { tidy: Int, twin: Int }
 
-pub data Contrast { pairs: List<Pair> }
+pub data Contrast { comparisons: List<Comparison> }
 
-pub fn Contrast.tidy_mistakes(self) -> Int { @pairs.sum(pair => pair.tidy) }
-pub fn Contrast.twin_mistakes(self) -> Int { @pairs.sum(pair => pair.twin) }
-pub fn Contrast.times_worse(self) -> Int { @pairs.count(pair => pair.twin > pair.tidy) }
-pub fn Contrast.times_better(self) -> Int { @pairs.count(pair => pair.twin < pair.tidy) }
-pub fn Contrast.times_level(self) -> Int { @pairs.count(pair => pair.twin == pair.tidy) }
+pub fn Contrast.tidy_mistakes(self) -> Int { @comparisons.sum(it => it.tidy) }
+pub fn Contrast.twin_mistakes(self) -> Int { @comparisons.sum(it => it.twin) }
+pub fn Contrast.times_worse(self) -> Int { @comparisons.count(it => it.twin > it.tidy) }
+pub fn Contrast.times_better(self) -> Int { @comparisons.count(it => it.twin < it.tidy) }
+pub fn Contrast.times_level(self) -> Int { @comparisons.count(it => it.twin == it.tidy) }
 
 // This is a sign test. If the twins were as easy as each other, the lead would wander from zero by
 // about the square root of the rounds in which they differed. Twice that is clear, and 1.4 times
 // is a hint.
 pub fn Contrast.evidence(self) -> Evidence {
-  // One bad climb is never enough, and the verdict never contradicts the totals shown beside it.
+  // One bad climb is never enough, and the conclusion never contradicts the totals shown beside it.
   claim if result != :absent {
-    @pairs.count(pair => pair.twin > pair.tidy) >= 2
-      and @pairs.sum(pair => pair.twin) > @pairs.sum(pair => pair.tidy)
+    @comparisons.count(it => it.twin > it.tidy) >= 2
+      and @comparisons.sum(it => it.twin) > @comparisons.sum(it => it.tidy)
   }
 
   claim if @times_worse() >= 4 and @times_better() == 0 and @twin_mistakes() > @tidy_mistakes() {
@@ -46,10 +46,10 @@ pub fn Contrast.evidence(self) -> Evidence {
 
 // The sign that the card shows, which is none if she climbed too few routes to compare.
 pub fn Contrast.sign(self) -> Evidence? {
-  claim (result is none) == (@pairs.size < 2)
+  claim (result is none) == (@comparisons.size < 2)
   claim (result else :absent) == @evidence()
 
-  if @pairs.size > 1 { @evidence() } else { none }
+  if @comparisons.size > 1 { @evidence() } else { none }
 }
 
 pub data Tally { climbs: Size, falls: Size } where falls <= climbs
@@ -80,8 +80,8 @@ pub fn Reach.sign(self) -> Evidence? {
 pub data Diagnosis { length: Reach, crossings: Contrast, leaps: Contrast, is_flawless: Bool }
 
 pub fn diagnose(outings: [Outing]) -> Diagnosis {
-  claim are_twins(result.crossings.pairs, scored_rounds(outings), :tangled)
-  claim are_twins(result.leaps.pairs, scored_rounds(outings), :leaping)
+  claim are_twins(result.crossings.comparisons, scored_rounds(outings), :tangled)
+  claim are_twins(result.leaps.comparisons, scored_rounds(outings), :leaping)
   claim is_split_by_length(result.length, scored_rounds(outings))
 
   // The cut is halfway from the shortest routes to the longest that most outings reached, rounded
@@ -101,21 +101,24 @@ pub fn diagnose(outings: [Outing]) -> Diagnosis {
 
 // A route is only ever compared with its twin from the same round.
 pub fn contrast(rounds: [Round], kind: Kind) -> Contrast {
-  claim are_twins(result.pairs, rounds, kind)
+  claim are_twins(result.comparisons, rounds, kind)
   claim if result.times_worse() > 0 {
     any round in rounds { went_worse(round, kind) }
   }
 
-  pairs = rounds.filter_map(round => {
-    Pair { twin: (try round.climb(kind)).mistakes(), tidy: (try round.climb(:tidy)).mistakes() }
+  comparisons = rounds.filter_map(round => {
+    Comparison {
+      twin: (try round.climb(kind)).mistakes(),
+      tidy: (try round.climb(:tidy)).mistakes(),
+    }
   })
 
-  // Each pair has a round to answer for it.
-  prove every pair in pairs {
-    pair.twin <= pair.tidy or any round in rounds { went_worse(round, kind) }
+  // Each comparison has a round to answer for it.
+  prove every it in comparisons {
+    it.twin <= it.tidy or any round in rounds { went_worse(round, kind) }
   }
 
-  Contrast { pairs }
+  Contrast { comparisons }
 }
 
 // The longest round of the middle outing, or of the lower of the middle two.
@@ -183,7 +186,8 @@ fn tally(rounds: [Round]) -> Tally {
   Tally { climbs: rounds.size, falls: rounds.count(round => not round.is_clean(:tidy)) }
 }
 
-pub table Verdict     | headline: Str {
+// What a card or the logbook says of her outings. Only a trial has a verdict.
+pub table Conclusion  | headline: Str {
   crossings_and_leaps | "Crossings and long leaps both throw you"
   crossings           | "Crossings make you fall"
   leaps               | "Long leaps make you fall"
@@ -192,9 +196,9 @@ pub table Verdict     | headline: Str {
   undecided           | "It's too close to call"
 }
 
-// Nearly everyone falls from a long enough route, so length is the verdict only when a route's
+// Nearly everyone falls from a long enough route, so length is the conclusion only when a route's
 // shape isn't.
-pub fn Diagnosis.verdict(self) -> Verdict {
+pub fn Diagnosis.conclusion(self) -> Conclusion {
   // The headline names a shape exactly when a sign is shown for it.
   claim (result is :crossings | :crossings_and_leaps) == (@crossings.sign() is some(:hint | :clear))
   claim (result is :leaps | :crossings_and_leaps) == (@leaps.sign() is some(:hint | :clear))
@@ -215,14 +219,14 @@ pub fn Diagnosis.verdict(self) -> Verdict {
   }
 }
 
-// Whether the verdict rests on no more than a hint.
+// Whether the conclusion rests on no more than a hint.
 pub fn Diagnosis.is_tentative(self) -> Bool {
   claim result
     == (@crossings.sign() == :hint
       or @leaps.sign() == :hint
-      or (@verdict() == :length and @length.sign() == :hint))
+      or (@conclusion() == :length and @length.sign() == :hint))
 
-  match @verdict() {
+  match @conclusion() {
     :length => @length.evidence() == :hint
     :nothing | :undecided => false
     else => @crossings.evidence() == :hint or @leaps.evidence() == :hint
@@ -233,7 +237,7 @@ pub fn Diagnosis.is_tentative(self) -> Bool {
 pub fn Diagnosis.blames_length_too(self) -> Bool {
   claim result
     == (@length.sign() is some(:hint | :clear)
-      and @verdict() is :crossings | :leaps | :crossings_and_leaps)
+      and @conclusion() is :crossings | :leaps | :crossings_and_leaps)
 
-  @verdict() != :length and @length.evidence() != :absent
+  @conclusion() != :length and @length.evidence() != :absent
 }

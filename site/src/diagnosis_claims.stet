@@ -1,6 +1,6 @@
 // What the diagnosis has to mean, in terms of her climbs. Nothing here runs.
 import ./alignment
-import ./diagnosis { Pair, Reach, Tally, contrast, diagnose }
+import ./diagnosis { Comparison, Reach, Tally, contrast, diagnose }
 import ./outing { Outing }
 import ./round { Round }
 import ./trio { Kind, shortest }
@@ -22,12 +22,13 @@ spec fn has_both(round: Round, kind: Kind) -> Bool {
   round.climb(:tidy) is not none and round.climb(kind) is not none
 }
 
-// There's one pair for each round in which she climbed both routes, and both figures come from it.
-pub spec fn are_twins(pairs: [Pair], rounds: [Round], kind: Kind) -> Bool {
+// There's one comparison for each round in which she climbed both routes, and both figures come
+// from that round.
+pub spec fn are_twins(comparisons: [Comparison], rounds: [Round], kind: Kind) -> Bool {
   compared = rounds.filter(round => has_both(round, kind))
-  pairs.size == compared.size and every at in 0..pairs.size {
-    mistakes_on(compared[at], :tidy) == pairs[at].tidy
-      and mistakes_on(compared[at], kind) == pairs[at].twin
+  comparisons.size == compared.size and every at in 0..comparisons.size {
+    mistakes_on(compared[at], :tidy) == comparisons[at].tidy
+      and mistakes_on(compared[at], kind) == comparisons[at].twin
   }
 }
 
@@ -55,15 +56,15 @@ pub proof fn judges_length_by_most_outings(outings: [Outing]) {
   claim cut == shortest or most_reach(outings, cut + 1)
 }
 
-// Whatever its thresholds are, the verdict never blames a shape that gave her no extra trouble.
+// Whatever its thresholds are, the conclusion never blames a shape that gave her no extra trouble.
 pub proof fn blames_only_shapes_that_went_worse(outings: [Outing]) {
   spec rounds = scored_rounds(outings)
   spec found = diagnose(outings)
-  claim if found.verdict() is :crossings | :crossings_and_leaps {
+  claim if found.conclusion() is :crossings | :crossings_and_leaps {
     any round in rounds { went_worse(round, :tangled) }
   }
 
-  claim if found.verdict() is :leaps | :crossings_and_leaps {
+  claim if found.conclusion() is :leaps | :crossings_and_leaps {
     any round in rounds { went_worse(round, :leaping) }
   }
 
@@ -80,7 +81,7 @@ pub spec fn went_worse(round: Round, kind: Kind) -> Bool {
 pub proof fn blames_length_only_after_a_fall(outings: [Outing]) {
   spec rounds = scored_rounds(outings)
   spec found = diagnose(outings)
-  claim if found.verdict() == :length or found.blames_length_too() {
+  claim if found.conclusion() == :length or found.blames_length_too() {
     any round in rounds {
       round.routes.length() > shortest and not round.is_clean(:tidy)
     }
@@ -94,10 +95,10 @@ pub proof fn blames_length_only_after_a_fall(outings: [Outing]) {
 // a round that she gave up.
 pub proof fn praises_only_clean_outings(outings: [Outing]) {
   spec rounds = scored_rounds(outings)
-  claim (diagnose(outings).verdict() == :nothing)
+  claim (diagnose(outings).conclusion() == :nothing)
     == (not rounds.is_empty() and outings.all(outing => not outing.has_fallen()))
 
-  // With no fall, nothing else can take the verdict.
+  // With no fall, nothing else can take the conclusion.
   if outings.all(outing => not outing.has_fallen()) {
     prove every round in rounds { round.is_complete() and not round.has_fall() }
     prove every round in rounds { round.is_clean(:tidy) }

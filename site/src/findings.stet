@@ -1,12 +1,12 @@
 // The diagnosis in words, with the figures that it rests on.
 import locale
-import ./diagnosis { Contrast, Diagnosis, Evidence, Reach, Verdict }
+import ./diagnosis { Contrast, Diagnosis, Evidence, Reach, Conclusion }
 import ./logbook { TrialEntry, latest_verdict }
 import ./shape { Shape }
 import ./trial_card
 import ./trio { Kind }
 
-table explanation(verdict: Verdict) -> Str {
+table explanation(conclusion: Conclusion) -> Str {
   :crossings_and_leaps => "You made more mistakes on tangled and on leaping routes than on tidy ones with as many ledges."
   :crossings           => "You made more mistakes when the path crossed itself than on tidy routes of the same length."
   :leaps               => "You made more mistakes when the ibex leapt far than when it took as many short hops."
@@ -27,9 +27,9 @@ fn next_step(found: Diagnosis) -> Text {
 
 pub view Headline(found: Diagnosis) {
   <hgroup class="headline">
-    <h2>{found.verdict().headline}</h2>
+    <h2>{found.conclusion().headline}</h2>
     <p>
-      {explanation(found.verdict())}
+      {explanation(found.conclusion())}
       if found.blames_length_too() { " Length plays its part too." }
       if found.is_tentative() {
         " That could still be luck, so {next_step(found)} to be surer."
@@ -81,10 +81,10 @@ view LengthSuspect(reach: Reach) {
 view ShapeSuspect(shape: Shape, contrast: Contrast, trials: List<TrialEntry>) {
   kind = shape.twin
   (tidy, twin) = (contrast.tidy_mistakes(), contrast.twin_mistakes())
-  scale = max(contrast.pairs.size, max(tidy, twin))
+  scale = max(contrast.comparisons.size, max(tidy, twin))
 
   <Suspect name={shape.label} evidence={contrast.sign()}>
-    <p>"Mistakes on {contrast.pairs.size.with_noun("matched pair")}"</p>
+    <p>"Mistakes on {contrast.comparisons.size.with_noun("matched pair")}"</p>
     <Bar kind={:tidy} label="Tidy" part={tidy} whole={scale}>{tidy}</Bar>
     <Bar kind={kind} label={kind.label} part={twin} whole={scale}>{twin}</Bar>
     <p>

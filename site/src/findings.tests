@@ -9,7 +9,7 @@ import ./helpers/saves { open_logbook, stored_list }
 
 with test_tabs
 
-test "each verdict is put in its own words, over the signs that it rests on" {
+test "each conclusion is put in its own words, over the signs that it rests on" {
   ((tidy, tangled, leaping), title, reason, signs) = each(
     (
       (7, 5, 5),

@@ -6,7 +6,9 @@ import ./hand { Hand, Spot }
 import ./ledges
 import ./phases
 
-// This is only drawn in her turn, so a finger that was already down taps nothing.
+// This is only drawn in her turn, so it doesn't follow a finger that was already down. That one
+// landed on no ledge, since they were inert, so nothing here stops its click. If it's a lone
+// finger, the click taps the ledge under it.
 pub view Fingers() {
   var hand = Hand()
   var last_lift = 0.0

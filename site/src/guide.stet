@@ -19,8 +19,8 @@ pub view Guide() {
     match screens.screen {
       :welcome => <Welcome/>
       :turnaround => <Turnaround/>
-      :attempt(attempt) => <Stage attempt={attempt}/>
-      :gave_way(venture, _) => <Overtaken venture={venture}/>
+      :attempt(attempt) => <AttemptGuide attempt={attempt}/>
+      :gave_way(venture, _) => <GaveWay venture={venture}/>
       :card(_) | :logbook => {}
     }
   </section>
@@ -59,7 +59,7 @@ view Turnaround() {
   </footer>
 }
 
-view Overtaken(venture: VentureKind) {
+view GaveWay(venture: VentureKind) {
   <h2>
     "Your {venture.name} has {if game.venture_kind == venture { "moved on" } else { "ended" }}"
   </h2>
@@ -71,7 +71,7 @@ view Overtaken(venture: VentureKind) {
   </footer>
 }
 
-view Stage(attempt: Attempt) {
+view AttemptGuide(attempt: Attempt) {
   climb = attempt.climb
 
   <p class="eyebrow">"{series_of(attempt)} · {climb.route.size()} ledges · {title_of(attempt)}"</p>

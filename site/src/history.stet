@@ -12,7 +12,7 @@ import ./spans { span_text }
 import ./trial_card
 import ./trio { Kind }
 
-// Older outings are left out of the verdict, since she may have improved.
+// Older outings are left out of the conclusion, since she may have improved.
 const outings_pooled = 10
 
 // The spans are numbers so that they sort, with 0 where she has none.

@@ -112,7 +112,7 @@ test "each column sorts by its own spans" {
   expect spans.is_sorted() or spans.reversed().is_sorted()
 }
 
-test "a verdict that rests on two rounds is said to be unsure" {
+test "a conclusion that rests on two rounds is said to be unsure" {
   unsure = open_logbook(stored_list([entry_with(1, 7, 6, 7)]))
   expect unsure.has_text(css(".headline"), "could still be luck")
 

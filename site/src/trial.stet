@@ -62,14 +62,15 @@ pub fn Trial.is_over(self) -> Bool { @underway is none }
 
 // Her mistakes in each finished pair.
 pub fn Trial.score(self) -> Contrast {
-  claim are_twins(result.pairs, @pairs, @suspect.twin) and result.pairs.size == @pairs.size
+  claim are_twins(result.comparisons, @pairs, @suspect.twin)
+    and result.comparisons.size == @pairs.size
 
   contrast(@pairs, @suspect.twin)
 }
 
 pub fn Trial.verdict(self) -> Verdict {
-  spec worse = @score().pairs.count(pair => pair.twin > pair.tidy)
-  spec better = @score().pairs.count(pair => pair.twin < pair.tidy)
+  spec worse = @score().comparisons.count(it => it.twin > it.tidy)
+  spec better = @score().comparisons.count(it => it.twin < it.tidy)
   claim (result == :convicted) == (worse - better >= 7)
   claim (result == :no_case)
     == (worse - better < 7 and (better >= 4 or worse - better + (20 - @pairs.size) < 7))
@@ -92,7 +93,7 @@ fn verdict_on(suspect: Shape, pairs: [Round]) -> Verdict { judge(contrast(pairs,
 
 fn judge(score: Contrast) -> Verdict {
   lead = score.times_worse() - score.times_better()
-  pairs_left = most_pairs - score.pairs.size
+  pairs_left = most_pairs - score.comparisons.size
   if lead >= lead_to_convict { return :convicted }
   if score.times_better() >= times_better_to_clear or lead + pairs_left < lead_to_convict {
     return :no_case

@@ -1,4 +1,4 @@
-import ./diagnosis { Pair }
+import ./diagnosis { Comparison }
 import ./trio { Kind }
 import ./helpers/samples { outing_with_span, play_trial, times }
 
@@ -32,7 +32,7 @@ test "a twin that goes better four times is cleared" {
   trial = play_trial(:crossings, 3, pairs)
 
   expect trial.verdict() == :no_case and lengths(trial) == [5, 5, 6, 7, 6, 5, 5, 5]
-  expect trial.score().pairs.map(pair => (pair.tidy, pair.twin)) == pairs[..8]
+  expect trial.score().comparisons.map(it => (it.tidy, it.twin)) == pairs[..8]
 }
 
 test "a trial goes on for just as long as the lead could still reach 7" {
@@ -98,10 +98,10 @@ fn chance_of_conviction(if_worse: F64, if_better: F64) -> F64 {
     for counts, chance in open {
       for (more_worse, more_better, share) in steps {
         (worse, better) = (Size(counts.0 + more_worse), Size(counts.1 + more_better))
-        pairs = [Pair { tidy: 0, twin: 1 }].repeat(worse)
-          + [Pair { tidy: 1, twin: 0 }].repeat(better)
-          + [Pair { tidy: 0, twin: 0 }].repeat(played - worse - better)
-        match judge(Contrast { pairs }) {
+        comparisons = [Comparison { tidy: 0, twin: 1 }].repeat(worse)
+          + [Comparison { tidy: 1, twin: 0 }].repeat(better)
+          + [Comparison { tidy: 0, twin: 0 }].repeat(played - worse - better)
+        match judge(Contrast { comparisons }) {
           :convicted => convicted += chance * share
           :no_verdict => next.get_or_insert((worse, better), 0.0) += chance * share
           :no_case => {}

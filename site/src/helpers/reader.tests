@@ -20,7 +20,7 @@ pub fn heading(tab: BrowserTab) -> Text { tab.texts(css(".guide h2")).join("") }
 // The line above the guide's heading, such as "Going up · 4 ledges · Route 1 of 3".
 pub fn eyebrow(tab: BrowserTab) -> Text { tab.texts(css(".guide .eyebrow")).join("") }
 
-// The verdict at the top of a card or the logbook.
+// The conclusion or the verdict at the top of a card or the logbook.
 pub fn headline_shown(tab: BrowserTab) -> Text { tab.texts(css(".headline h2")).join("") }
 
 pub fn score(tab: BrowserTab) -> Text { tab.texts(css(".score > div")).join(", ") }
