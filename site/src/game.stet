@@ -2,13 +2,13 @@
 import ./giving_way
 import ./progress { Progress }
 import ./round { Round }
-import ./sharing { shared_progress }
+import ./recovery/merging_slot { merging_slot }
 import ./trial { Trial }
 import ./venture { VentureKind }
 
 // Every change goes through `change`, which starts from what's stored, since a tab may not have
 // heard what another has done.
-pub live stored = shared_progress(
+pub live stored = merging_slot(
   on.outside_change: giving_way.notice_other_tab(),
   on.overruled: giving_way.drop_unsaved_play(value),
 )

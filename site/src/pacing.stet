@@ -2,11 +2,11 @@
 // or a trial, and erasing the logbook can't take it.
 import json
 import storage
-import ./following { follower }
+import ./recovery/yielding_slot { yielding_slot }
 import ./pace { Pace }
 
 live saved = storage.slot("pace", Pace.steady)
-live in_step = follower("pace", @saved, json.try_decode<Pace>)
+live in_step = yielding_slot("pace", @saved, json.try_decode<Pace>)
 pub live chosen = @saved.value
 
 table next_after(pace: Pace) -> Pace {

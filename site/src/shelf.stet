@@ -2,7 +2,7 @@
 import json { Json, RawJson }
 import page
 import storage
-import ./following { follower }
+import ./recovery/yielding_slot { yielding_slot }
 
 pub trait Logged: Json + Equal + Copy + Owned {
   // An entry with no rounds is never logged, so it must have lost them.
@@ -74,14 +74,16 @@ pub fn keys_from(prefix: Str) -> List<Text> {
 // `saved` is the slot that has this key.
 pub helper shelf<T: Logged>(key: Str, saved: storage.slot<Shelf<T>>) {
   // An entry that couldn't be saved is added again later, so it needn't be kept here.
-  live in_step = follower(key, saved, from_text<T>)
+  live in_step = yielding_slot(key, saved, from_text<T>)
 
   // When the slot saves over text that it couldn't read, it sets that aside under this key.
   live unread_key = "{key}.unread"
 
   // An earlier version set the whole logbook aside for one damaged entry, so these are read too.
   var set_aside: List<Shelf<T>?> = read_set_aside()
-  live other_tabs = storage.watch(@unread_key, on.outside_change: @set_aside = read_set_aside())
+
+  // Nothing reads this. Declaring it starts the watch, since the slot only hears of its own key.
+  live watcher = storage.watch(@unread_key, on.outside_change: @set_aside = read_set_aside())
   live recovered = @set_aside.filter_map(it => it)
 
   // The oldest is first.

@@ -2,10 +2,10 @@
 import browser
 import json
 import storage
-import ./following { follower }
+import ./recovery/yielding_slot { yielding_slot }
 
 live muted = storage.slot("muted", false)
-live in_step = follower("muted", @muted, json.try_decode<Bool>)
+live in_step = yielding_slot("muted", @muted, json.try_decode<Bool>)
 pub live is_on = not @muted.value
 
 var audio: AudioContext? = none

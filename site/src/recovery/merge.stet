@@ -1,7 +1,8 @@
-// What a tab has played since its save failed, and what becomes of that when another tab saves.
-import ./logbook { Finished }
-import ./progress { Progress }
-import ./round { Round }
+// The rule for what a tab has played since its save failed, when another tab then saves. It's apart
+// from merging_slot.stet, which does the storing, so that it can be proved.
+import ../logbook { Finished }
+import ../progress { Progress }
+import ../round { Round }
 
 pub type Unsaved {
   // What was stored when this tab last looked, and this tab's own version.

@@ -1,17 +1,19 @@
-// Keeps the unfinished outing or trial in the browser, and the same in every tab, even after a save
-// has failed.
+// The slot for the progress. After a failed save it can't just yield, since it may have play that's
+// worth keeping. It notices when another tab saves, and merge.stet decides what stands.
 import json
 import storage
-import ./progress { Progress }
-import ./unsaved { Unsaved }
+import ../progress { Progress }
+import ./merge { Unsaved }
 
 const progress_key = "outing"
 
 // `on.overruled` runs when this tab's unsaved play gives way to another tab's, and is told whether
 // a finished round or pair went with it.
-pub helper shared_progress(on.outside_change, on.overruled: Bool) {
+pub helper merging_slot(on.outside_change, on.overruled: Bool) {
   live saved = storage.slot(progress_key, Progress(), on.outside_change: on.outside_change())
-  live other_tabs = storage.watch(progress_key, on.outside_change: catch_up())
+
+  // Nothing reads this. Declaring it starts the watch, which hears what a failed slot ignores.
+  live watcher = storage.watch(progress_key, on.outside_change: catch_up())
   var unsaved: Unsaved? = none
 
   pub live value = @saved.value
@@ -33,7 +35,7 @@ pub helper shared_progress(on.outside_change, on.overruled: Bool) {
     made
   }
 
-  // A slot whose save has failed no longer does this by itself.
+  // Takes in what another tab has saved, which a slot whose own save has failed doesn't.
   pub fn catch_up() {
     var joined = @unsaved else return
     theirs = read_stored() else return
