@@ -28,18 +28,21 @@ claim never uses trial.Trial.record except [phases.finish]
 claim never uses round.Round.paced except [progress.Progress.show]
 
 view Page() {
-  <div class="world" class.evening={screens.direction == :down} on.keydown={keys.press(event)}>
-    <Header/>
-    <main>
-      <Scene/>
-      match screens.screen {
-        :card(:outing(entry)) => <CardSheet entry={entry}/>
-        :card(:trial(entry)) => <TrialSheet entry={entry}/>
-        :logbook => <LogbookSheet/>
-        else => <Guide/>
-      }
-    </main>
-    <dialog.ConfirmDialog/>
-    <toasts.ToastList/>
+  // An element can't query its own size, so the window is measured for the world (app.css).
+  <div class="window">
+    <div class="world" class.evening={screens.direction == :down} on.keydown={keys.press(event)}>
+      <Header/>
+      <main>
+        <Scene/>
+        match screens.screen {
+          :card(:outing(entry)) => <CardSheet entry={entry}/>
+          :card(:trial(entry)) => <TrialSheet entry={entry}/>
+          :logbook => <LogbookSheet/>
+          else => <Guide/>
+        }
+      </main>
+      <dialog.ConfirmDialog/>
+      <toasts.ToastList/>
+    </div>
   </div>
 }

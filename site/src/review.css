@@ -9,7 +9,13 @@
 .slips li { margin: 0 }
 .key { color: var(--primary-text); font-size: 0.8rem }
 
+/* The sketch goes beside the notes unless the window is wide and has the height for both. */
 @container world (orientation: portrait) or (max-height: 38.75rem) {
   .review { grid-template-columns: 1fr 1fr; gap: 0.75rem }
   .notes { gap: 0.3rem; line-height: 1.3 }
+}
+
+@container cramped (width) {
+  .review { grid-template-columns: 2fr 3fr; gap: 0.4rem }
+  .notes, .measures, .measures strong, .slips, .key, .standing { font-size: 0.8rem; line-height: 1.15 }
 }

@@ -17,6 +17,8 @@
 }
 
 .paper > .eyebrow { margin-bottom: -1.2rem }
+
+/* A card and the logbook bring their own sections, which all look alike on paper. */
 .paper :global(section) { display: grid; grid-template-columns: 100%; gap: 0.75rem }
 .paper :global(h3) { display: flex; flex-wrap: wrap; align-items: baseline; gap: 0 0.6rem; font-size: 1.25rem }
 .paper :global(h3 small) { color: var(--muted-foreground); font: 400 0.85rem var(--font-sans) }
@@ -32,8 +34,10 @@ footer {
   background: var(--paper);
 }
 
-footer button { min-height: 2.75rem; font-size: 1rem }
+/* app.css says which layouts there are. These two have a smaller header. */
+@container low (width) { .desk { top: 3rem } }
+@container upright (width) { .desk { top: 3rem } }
 
-@container world (orientation: portrait) or (max-height: 32.5rem) {
-  .desk { top: 3rem }
+@container cramped (width) {
+  footer { gap: 0.25rem; padding-block: 0.3rem }
 }
