@@ -7,6 +7,7 @@ import ./venture { VentureKind }
 
 // Another tab has saved.
 pub fn notice_other_tab() {
+  // The way down may no longer be due.
   if screens.screen == :turnaround { return screens.open_first_screen() }
   if screens.phase is some(:finishing | :reviewing) { return }
   if screens.attempt?.bookmark() is some(held) and game.progress.bookmark() != held {
