@@ -1,5 +1,5 @@
-import test_tabs { css, open_tab }
-import ./helpers/player { answer, end_outing, play_outing, press_on, watch }
+import test_tabs { css, open_tab, wait }
+import ./helpers/player { answer, end_outing, play_outing, press_on, tap_all, watch }
 import ./helpers/reader { eyebrow, headline_shown, points }
 
 with test_tabs
@@ -50,6 +50,25 @@ test "the card of a climber who is thrown by crossings" {
 
   tab.click("Climb again")
   expect eyebrow(tab) == "Going up · 4 ledges · Route 1 of 3"
+}
+
+test "the example in README.md goes as it's shown there" {
+  set_time_limit(2m)
+  tab = open_tab("/")
+  for button in ["Start climbing", "Next route", "Next route"] {
+    tab.click(button)
+    tap_all(tab, watch(tab))
+    tab.click(css(".guide button", text: "Top out"))
+    wait(2s)
+  }
+
+  end_outing(tab)
+  tab.click("Copy as text")
+  expect tab.copied() == """
+    Follow the Ibex: Nothing made you fall.
+    Going up: tidy 4, tangled 4, leaping 4
+    Steady pace
+    """
 }
 
 test "the card of a climber who fell off everything claims nothing" {
